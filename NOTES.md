@@ -1,0 +1,20 @@
+# Notes
+
+## Open questions
+- **What if identical skeletons are given a rotation that's outside the limits?** SPEC.md says both
+  that the output equals the input and that it's clamped. The limit wins, and the hit is reported.
+- **What is "the stated tolerance"?** SPEC.md doesn't state one. It's 0.0001 degrees.
+- **What if an unmapped target joint rests outside its own limits?** It can't both stay at rest and
+  keep to its limits, so that name map is refused. A mapped joint may rest outside its limits.
+- **Should an unmapped source joint's motion pass to its children?** SPEC.md maps one joint at a
+  time, so it doesn't. That motion is left out, and the report names the joint.
+
+## Rules that must always hold
+1. No joint is ever posed outside its limits. Clamping an angle gives a value inside the range.
+2. Every target joint either follows the source joint that I mapped to it or stays at its rest
+   pose, and the report says which.
+3. A mapped joint turns away from its rest pose as its source joint does, whatever their rest
+   rotations and Euler orders are.
+4. If a limit changed my motion, the report names the joint and the frame. It names no others.
+5. Between identical skeletons, motion that's within the limits comes back as it went in.
+6. An Euler order's name means one order, and that order prints as the same name.
