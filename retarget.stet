@@ -6,7 +6,14 @@ pub module
 must not panic
 
 import ./src/euler
+import ./src/limits
 
 pub type Angles = euler.Angles
 pub type Axis = euler.Axis
 pub type Order = euler.Order
+pub type InvalidRange = limits.InvalidRange
+pub type Limits = limits.Limits
+pub type Range = limits.Range
+
+// The most degrees that an angle or a limit may have, either way.
+pub const max_angle = limits.max_angle
