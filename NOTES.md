@@ -18,3 +18,12 @@
 4. If a limit changed my motion, the report names the joint and the frame. It names no others.
 5. Between identical skeletons, motion that's within the limits comes back as it went in.
 6. An Euler order's name means one order, and that order prints as the same name.
+
+## Other rules
+- An angle outside its range goes to the end that's nearer around the circle.
+- A rotation can be spelled by several sets of angles. The one that passes the limits least is used,
+  and among equals, the nearest to the frame before (or to the rest pose, in the first frame).
+- Passing a limit by 0.00001 degrees or less is rounding. It's clamped, but isn't reported.
+- A joint with a limit on only one axis never has both other axes more than 90 degrees from rest in
+  a computed pose, since that spelling would get around the limit. A range of 360 degrees or more
+  counts as no limit here.
