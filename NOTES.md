@@ -27,3 +27,5 @@
 - A joint with a limit on only one axis never has both other axes more than 90 degrees from rest in
   a computed pose, since that spelling would get around the limit. A range of 360 degrees or more
   counts as no limit here.
+- Each axis is clamped by itself, except within 15 degrees of gimbal lock. There the first and last
+  axes nearly line up, so each takes up some of what's clamped off the other.

@@ -4,7 +4,7 @@
 // is also (a + 180, 180 - b, c + 180). Clamping the wrong spelling would wreck a pose that the
 // joint can reach, such as a knee bent past 90 degrees on its middle axis, so one is chosen first.
 
-must not panic
+must only panic explicitly
 
 import ./euler { Angles, Axis, Order, Rotation }
 import ./limits { Limits, Range }
@@ -12,6 +12,9 @@ import ./limits { Limits, Range }
 // An angle that passes a limit by no more than this many degrees has only been rounded. It's still
 // clamped, but that isn't a hit.
 const rounding = 1e-5
+
+// Within this many degrees of gimbal lock, the outer axes start to share their overshoot.
+const lock_zone = 15.0
 
 // What the angles of one joint are measured by.
 pub data Gimbal { order: Order, rest: Angles, limits: Limits }
@@ -25,8 +28,13 @@ pub fn Gimbal.fit(self, rotation: Rotation, previous: Angles) -> Fit {
   claim @limits.allows(result.angles)
 
   plain = euler.from_rotation(rotation, @order)
-  wanted = @choose(@wind(plain, previous), @wind(@flip(plain), previous), previous)
-  Fit { angles: @limits.clamp(wanted), wanted }
+  wanted = if @degrees_from_lock(plain) <= rounding {
+    @spell_locked(plain, previous)
+  } else {
+    @choose(@wind(plain, previous), @wind(@flip(plain), previous), previous)
+  }
+
+  Fit { angles: @limits.clamp(@share_overshoot(wanted)), wanted }
 }
 
 // Returns the axes on which these angles hit a limit.
@@ -54,6 +62,59 @@ fn Gimbal.choose(self, a: Angles, b: Angles, previous: Angles) -> Angles {
 fn Gimbal.evades_limit(self, angles: Angles) -> Bool {
   free = Axis.all.filter(axis => is_free(@limits.about(axis)))
   free.size == 2 and free.all(axis => is_turned_over(angles.about(axis), @rest.about(axis)))
+}
+
+// At a middle angle of 90 degrees, either way, the first and last axes line up (gimbal lock).
+fn Gimbal.degrees_from_lock(self, angles: Angles) -> F64 {
+  (angles.about(@order.middle).floor_mod(180.0) - 90.0).abs()
+}
+
+// In gimbal lock, the rotation depends only on `first + sign * last`. This returns that sign.
+fn Gimbal.lock_sign(self, angles: Angles) -> F64 {
+  is_cyclic = @order is :xyz | :yzx | :zxy
+  is_up = angles.about(@order.middle).floor_mod(360.0) < 180.0
+  if is_cyclic == is_up { 1.0 } else { -1.0 }
+}
+
+// In gimbal lock, the outer axes can split their turn in any way. If some split is within the
+// limits, then so is one that leaves an axis where it was or puts it at the end of its range.
+fn Gimbal.spell_locked(self, plain: Angles, previous: Angles) -> Angles {
+  sign = @lock_sign(plain)
+  middle = plain.about(@order.middle)
+  total = plain.about(@order.first) + sign * plain.about(@order.last)
+
+  var splits = @stops(@order.last, previous).map(last => (total - sign * last, last))
+  for first in @stops(@order.first, previous) { splits.push((first, sign * (total - first))) }
+
+  spellings = splits.map(((first, last)) => @wind(@order.angles(first, middle, last), previous))
+  spellings.min_by(angles => @cost(angles, previous)) else panic("each axis has a stop")
+}
+
+fn Gimbal.stops(self, axis: Axis, previous: Angles) -> List<F64> {
+  range = @limits.about(axis) else return [previous.about(axis)]
+  [previous.about(axis), range.low, range.high]
+}
+
+// Near gimbal lock, a slight wobble swings the outer angles widely in ways that cancel. Clamping
+// them apart would leave the difference as a twitch, so each takes up what the other has to drop.
+// That fades out toward the edge of the zone, so that a joint doesn't jump as it enters.
+fn Gimbal.share_overshoot(self, angles: Angles) -> Angles {
+  distance = @degrees_from_lock(angles) / lock_zone
+  if distance >= 1.0 { return angles }
+
+  share = (1.0 - distance * distance) * @lock_sign(angles)
+  (first_limit, last_limit) = (@limits.about(@order.first), @limits.about(@order.last))
+  var first = angles.about(@order.first), last = angles.about(@order.last)
+  pass_overshoot(first_limit, edit first, last_limit, edit last, share)
+  pass_overshoot(last_limit, edit last, first_limit, edit first, share)
+  @order.angles(first, angles.about(@order.middle), last)
+}
+
+// Clamps `from`, and turns `to` by a share of what that took off.
+fn pass_overshoot(from_limit: Range?, edit from: F64, to_limit: Range?, edit to: F64, share: F64) {
+  clamped = limits.clamp_to(from_limit, from)
+  to = wind_angle(to_limit, to + share * (from - clamped), to)
+  from = clamped
 }
 
 // Compares by how far the angles pass their limits, and then by how far they've moved.

@@ -47,7 +47,7 @@ test "a joint with one limit doesn't get around it by turning over" {
 test "a free joint spins through several turns without a jump" {
   joint = gimbal(each(Order.all), Limits {})
   var previous = rest
-  for step in 0..90 {
+  for step in 0..150 {
     spun = Angles { x: 10.0, y: 7.0 * F64(step), z: -20.0 }
     previous = joint.pose(spun, previous).angles
     expect is_near(previous, spun)
@@ -64,8 +64,49 @@ fn Placed.range(self) -> Range { Range(F64(Int(@angle) - @below), F64(Int(@angle
 test "a pose within the limits is kept, with no hit" (x: Placed, y: Placed, z: Placed, last: i16) {
   joint = gimbal(each(Order.all), Limits { x: x.range(), y: y.range(), z: z.range() })
   angles = Angles { x: F64(x.angle), y: F64(y.angle), z: F64(z.angle) }
-  if angles.about(joint.order.middle).floor_mod(180.0) == 90.0 { return }
   fit = joint.pose(angles, Angles { x: F64(last), y: -F64(last), z: 0.0 })
   expect joint.hit_axes(fit.wanted) == []
   expect matrix(fit.angles, joint.order).degrees_from(matrix(angles, joint.order)) < 1e-4
+}
+
+test "a pose in or beside gimbal lock is kept, with no hit" (first: Placed, last: Placed) {
+  order = each(Order.all)
+  low = order.angles(first.range().low, -100.0, last.range().low)
+  high = order.angles(first.range().high, 100.0, last.range().high)
+  limits = Limits { x: Range(low.x, high.x), y: Range(low.y, high.y), z: Range(low.z, high.z) }
+  joint = gimbal(order, limits)
+  for middle in [90.0, -90.0] {
+    for gap in [0.0, 1e-12, -1e-8, 0.9e-5, 1.1e-5, -1.1e-5, 1e-3] {
+      angles = order.angles(F64(first.angle), middle + gap, F64(last.angle))
+      fit = joint.pose(angles)
+      expect joint.hit_axes(fit.wanted) == []
+      expect matrix(fit.angles, order).degrees_from(matrix(angles, order)) < 1e-4
+    }
+  }
+}
+
+test "in gimbal lock, a turn that needs both ranges is split between them" {
+  joint = gimbal(:xyz, Limits { x: Range(0.0, 150.0), z: Range(0.0, 150.0) })
+  fit = joint.pose(Angles { x: 145.0, y: 90.0, z: 145.0 })
+  expect joint.hit_axes(fit.wanted) == [] and (fit.angles.x + fit.angles.z).is_near(290.0, 1e-9)
+}
+
+test "in gimbal lock, a turn that's more than both ranges is a hit" {
+  joint = gimbal(:xyz, Limits { x: Range(-10.0, 10.0), z: Range(-20.0, 20.0) })
+  fit = joint.pose(Angles { x: 50.0, y: 90.0 })
+  expect joint.hit_axes(fit.wanted) != []
+  expect is_near(fit.angles, Angles { x: 10.0, y: 90.0, z: 20.0 })
+}
+
+// Clamping each axis by itself would throw this knee about 25 degrees off its course.
+test "a knee that wobbles by a degree doesn't twitch as it passes gimbal lock" {
+  wobble = each(Angles { y: 1.0 }, Angles { y: -1.0 }, Angles { y: 0.7, z: 0.7 })
+  var previous = rest
+  for tenths in 0..1400 {
+    bend = euler.to_rotation(Angles { x: F64(tenths) / 10.0 }, :zxy)
+    rotation = euler.to_rotation(wobble, :zxy).times(bend)
+    previous = knee().fit(rotation, previous).angles
+    asked = matrix(wobble, :zxy).times(matrix(Angles { x: F64(tenths) / 10.0 }, :zxy))
+    expect matrix(previous, :zxy).degrees_from(asked) < 4.0
+  }
 }
