@@ -3,10 +3,11 @@
 
 pub module
 
-must not panic
+must only panic explicitly
 
 import ./src/euler
 import ./src/limits
+import ./src/skeleton
 
 pub type Angles = euler.Angles
 pub type Axis = euler.Axis
@@ -14,6 +15,9 @@ pub type Order = euler.Order
 pub type InvalidRange = limits.InvalidRange
 pub type Limits = limits.Limits
 pub type Range = limits.Range
+pub type Joint = skeleton.Joint
+pub type Skeleton = skeleton.Skeleton
+pub type SkeletonError = skeleton.SkeletonError
 
 // The most degrees that an angle or a limit may have, either way.
 pub const max_angle = limits.max_angle

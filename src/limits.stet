@@ -11,6 +11,10 @@ pub const max_angle = 1e9
 // False for a NaN.
 pub fn is_angle(degrees: F64) -> Bool { -max_angle <= degrees <= max_angle }
 
+pub fn are_angles(angles: Angles) -> Bool {
+  is_angle(angles.x) and is_angle(angles.y) and is_angle(angles.z)
+}
+
 // The degrees that a joint may turn about one axis, including both ends. It may reach past 180, as
 // in 150 to 210.
 pub type Range { pub readonly low: F64, pub readonly high: F64 }
