@@ -36,11 +36,19 @@ pub SkeletonError is Shown {
 }
 
 pub type Skeleton {
-  named: NamedIdMap<Text, Joint>,
+  internal readonly named: NamedIdMap<Text, Joint>,
   // Each joint's rest rotation from the world, in the order of the joints.
   world_rests: List<Rotation>,
 }
   claim @world_rests.size == @named.by_id.values.size
+  claim finds_by_name(@named)
+
+// A name finds the joint that has it, and no other.
+spec fn finds_by_name(named: NamedIdMap<Text, Joint>) -> Bool {
+  (every name: Text {
+    if named.find(name) is some(id) { named.has(id) and named.at(id).name == name }
+  }) and every at, joint in named.by_id.values { named.find(joint.name) == named.by_id.id_at(at) }
+}
 
 // A joint may be listed before its parent, and there may be several roots.
 pub fn Skeleton.new(joints: [Joint]) -> Skeleton fails SkeletonError {
@@ -49,6 +57,7 @@ pub fn Skeleton.new(joints: [Joint]) -> Skeleton fails SkeletonError {
   var named = NamedIdMap<Text, Joint>.new()
   for position, joint in joints {
     invariant identical(named.by_id.values, joints[..position])
+    invariant finds_by_name(named)
 
     if not limits.are_angles(joint.rest) { fail :invalid_rest(joint.name) }
     if named.add(joint.name, joint) is none { fail :duplicate_name(joint.name) }
