@@ -1,12 +1,17 @@
 // Moves a motion clip from one skeleton to another, whose joints may have other names, rest
 // rotations, Euler orders and limits. All angles are in degrees.
+//
+//     clip = retarget.transfer(actor, robot, [("LeftLeg", "knee_l")], frames)
 
 pub module
 
 must only panic explicitly
 
 import ./src/euler
+import ./src/fit { Gimbal }
 import ./src/limits
+import ./src/mapping { Mapping }
+import ./src/name_map
 import ./src/skeleton
 
 pub type Angles = euler.Angles
@@ -18,6 +23,69 @@ pub type Range = limits.Range
 pub type Joint = skeleton.Joint
 pub type Skeleton = skeleton.Skeleton
 pub type SkeletonError = skeleton.SkeletonError
+pub type NameMapError = name_map.NameMapError
 
 // The most degrees that an angle or a limit may have, either way.
 pub const max_angle = limits.max_angle
+
+// Unless a hit is reported, a joint's rotation is within this many degrees of the exact one.
+pub const tolerance = 1e-4
+
+// Each joint's rotation from its parent, with its rest rotation included, in the order of the
+// skeleton's joints.
+pub type Frame = List<Angles>
+
+pub data Clip { frames: List<Frame> }
+
+// Frames are counted from 0.
+pub type FrameError =
+  | wrong_size(frame: Size, size: Size, expected: Size)
+  | invalid_angle(frame: Size, joint: Text)
+
+pub FrameError is Shown {
+  fn text(self) -> Text {
+    match self {
+      :wrong_size(frame, size, expected) =>
+        "frame {frame} has {size.with_noun("rotation", "rotations")}, and should have {expected}"
+      :invalid_angle(frame, joint) =>
+        "in frame {frame}, an angle of {joint} isn't a number within max_angle of 0"
+    }
+  }
+}
+
+// Retargets frames of the source skeleton to the target skeleton. Each pair in `names` is a source
+// joint and then a target joint that follows it. The other target joints stay at rest.
+pub fn transfer(source: Skeleton, target: Skeleton, names: [(Text, Text)], frames: [Frame]) -> Clip
+    fails NameMapError | FrameError {
+  sources = name_map.resolve(source, target, names)
+  mappings =
+    List.filled_by(sources.size, to => sources[to].map(from => Mapping(source, from, target, to)))
+
+  var output = List<Frame>(), pose = target.rest_pose()
+  for number, frame in frames {
+    check_frame(source, number, frame)
+    for to, joint in target.joints() {
+      mapping = mappings[to] else continue
+      gimbal = Gimbal { order: joint.order, rest: joint.rest, limits: joint.limits }
+      pose[to] = gimbal.fit(mapping.rotation(frame[mapping.from]), pose[to]).angles
+    }
+
+    output.push(pose)
+  }
+
+  Clip { frames: output }
+}
+
+// Returns a name map that pairs the joints that have the same name in both skeletons.
+pub fn matching_names(source: Skeleton, target: Skeleton) -> List<(Text, Text)> {
+  shared_joints = target.joints().filter(joint => source.position_of(joint.name) is not none)
+  shared_joints.map(joint => (joint.name, joint.name))
+}
+
+fn check_frame(source: Skeleton, number: Size, frame: Frame) fails FrameError {
+  joints = source.joints()
+  if frame.size != joints.size { fail :wrong_size(number, frame.size, joints.size) }
+  if frame.find_where(angles => not limits.are_angles(angles)) is some(at) {
+    fail :invalid_angle(number, joints[at].name)
+  }
+}

@@ -71,12 +71,6 @@ fn link(source: Skeleton, target: Skeleton, names: [(Text, Text)]) -> Groups<Joi
   links
 }
 
-// Returns a name map that pairs the joints that have the same name in both skeletons.
-pub fn matching_names(source: Skeleton, target: Skeleton) -> List<(Text, Text)> {
-  shared_joints = target.joints().filter(joint => source.position_of(joint.name) is not none)
-  shared_joints.map(joint => (joint.name, joint.name))
-}
-
 // Every link is a pair in the name map, and every pair is a link.
 spec fn links_are(
   links: Groups<Joint, Joint>,

@@ -23,5 +23,3 @@ test "a joint that rests outside its limits has to be mapped" {
   expect resolve(rig(["a"]), target, []) fails :rest_outside_limits("knee")
   expect resolve(rig(["a"]), target, [("a", "knee")]) == [0]
 }
-
-expect matching_names(rig(["a", "b", "c"]), rig(["c", "d", "a"])) == [("c", "c"), ("a", "a")]

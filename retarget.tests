@@ -1,0 +1,60 @@
+import ./src/model { is_near }
+
+fn rig(names: [Str]) -> Skeleton { Skeleton(names.map(name => Joint { name, order: :xyz })) }
+
+fn lone(order: Order, rest: Angles = Angles {}, limits: Limits = Limits {}) -> Skeleton {
+  Skeleton([Joint { name: "knee", order, rest, limits }])
+}
+
+// Retargets one frame between two skeletons of one joint.
+fn carry(source: Skeleton, target: Skeleton, angles: Angles) -> Angles {
+  transfer(source, target, [("knee", "knee")], [[angles]]).frames[0][0]
+}
+
+test "a rotation is rewritten in the target's order" {
+  written = carry(lone(:xyz), lone(:yxz), Angles { x: 90.0, z: 30.0 })
+  expect is_near(written, Angles { x: 90.0, y: -30.0 })
+}
+
+test "the source's rest pose gives the target's" {
+  (from, to) = (Angles { x: 10.0, y: 20.0, z: 30.0 }, Angles { x: -170.0, y: 100.0, z: 400.0 })
+  expect is_near(carry(lone(each(Order.all), from), lone(each(Order.all), to), from), to)
+}
+
+test "a joint whose parent is turned at rest bends about the same line in the world" {
+  // The thigh's quarter turn about z makes the world's x the knee's -y.
+  target = Skeleton([
+    Joint { name: "thigh", order: :xyz, rest: Angles { z: 90.0 } },
+    Joint { name: "shin", parent: "thigh", order: :xyz },
+  ])
+
+  clip = transfer(lone(:zxy), target, [("knee", "shin")], [[Angles { x: 40.0 }]])
+  expect clip.frames[0][0] == Angles { z: 90.0 }
+  expect is_near(clip.frames[0][1], Angles { y: -40.0 })
+}
+
+test "the target's limits apply, and the source's don't" {
+  stiff = lone(:xyz, limits: Limits { x: Range(0.0, 30.0) })
+  expect is_near(carry(lone(:zxy), stiff, Angles { x: 50.0 }), Angles { x: 30.0 })
+  expect is_near(carry(stiff, lone(:zxy), Angles { x: 50.0 }), Angles { x: 50.0 })
+}
+
+test "a spin carries on from one frame to the next" {
+  frames = List.filled_by(100, i => List.filled(1, Angles { y: 10.0 * F64(i) }))
+  clip = transfer(lone(:yxz), lone(:xyz), [("knee", "knee")], frames)
+  expect is_near(clip.frames[99][0], Angles { y: 990.0 })
+}
+
+test "a clip or a skeleton can be empty" {
+  expect transfer(lone(:xyz), lone(:zxy), [("knee", "knee")], []).frames.is_empty()
+  expect transfer(rig([]), lone(:zxy), [], [[]]).frames == [[Angles {}]]
+}
+
+test "a frame needs three angles for each source joint" {
+  (pair, good) = (rig(["a", "b"]), Angles {})
+  expect transfer(pair, pair, [], [[good, good], [good]]) fails FrameError.wrong_size(1, 1, 2)
+  bad = Angles { z: each(F64.nan(), F64.infinity(), 2e9) }
+  expect transfer(pair, pair, [], [[good, bad]]) fails FrameError.invalid_angle(0, "b")
+}
+
+expect matching_names(rig(["a", "b", "c"]), rig(["c", "d", "a"])) == [("c", "c"), ("a", "a")]
