@@ -8,7 +8,7 @@ pub module
 must only panic explicitly
 
 import ./src/euler
-import ./src/fit { Gimbal }
+import ./src/fit { Fit, Gimbal }
 import ./src/limits
 import ./src/mapping { Mapping }
 import ./src/name_map
@@ -32,12 +32,28 @@ pub const max_angle = limits.max_angle
 pub const tolerance = 1e-4
 
 // Each joint's rotation from its parent, with its rest rotation included, in the order of the
-// skeleton's joints.
+// skeleton's joints. Reports and errors count frames from 0.
 pub type Frame = List<Angles>
 
-pub data Clip { frames: List<Frame> }
+pub data Clip { frames: List<Frame>, report: Report }
 
-// Frames are counted from 0.
+pub data Report {
+  // One for each target joint, in the skeleton's order.
+  joints: List<JointReport>,
+  // The source joints that no target joint follows. Their motion is left out.
+  unused_sources: List<Text>,
+  // In order of frame, and then of joint.
+  hits: List<LimitHit>,
+}
+
+pub data JointReport { name: Text, motion: Motion }
+
+pub type Motion = follows(source: Text) | at_rest
+
+// A target joint that was clamped in a frame. `wanted` is what its angles would have been without
+// limits, and `axes` says which of those were out of range.
+pub data LimitHit { frame: Size, joint: Text, axes: List<Axis>, wanted: Angles }
+
 pub type FrameError =
   | wrong_size(frame: Size, size: Size, expected: Size)
   | invalid_angle(frame: Size, joint: Text)
@@ -61,19 +77,30 @@ pub fn transfer(source: Skeleton, target: Skeleton, names: [(Text, Text)], frame
   mappings =
     List.filled_by(sources.size, to => sources[to].map(from => Mapping(source, from, target, to)))
 
-  var output = List<Frame>(), pose = target.rest_pose()
+  var output = List<Frame>(), hits = List<LimitHit>(), pose = target.rest_pose()
   for number, frame in frames {
     check_frame(source, number, frame)
     for to, joint in target.joints() {
       mapping = mappings[to] else continue
       gimbal = Gimbal { order: joint.order, rest: joint.rest, limits: joint.limits }
-      pose[to] = gimbal.fit(mapping.rotation(frame[mapping.from]), pose[to]).angles
+      Fit { angles, wanted } = gimbal.fit(mapping.rotation(frame[mapping.from]), pose[to])
+      pose[to] = angles
+      axes = gimbal.hit_axes(wanted)
+      if not axes.is_empty() {
+        hits.push(LimitHit { frame: number, joint: joint.name, axes, wanted })
+      }
     }
 
     output.push(pose)
   }
 
-  Clip { frames: output }
+  report = Report {
+    joints: report_joints(source, target, sources),
+    unused_sources: unused_sources(source, sources),
+    hits,
+  }
+
+  Clip { frames: output, report }
 }
 
 // Returns a name map that pairs the joints that have the same name in both skeletons.
@@ -88,4 +115,21 @@ fn check_frame(source: Skeleton, number: Size, frame: Frame) fails FrameError {
   if frame.find_where(angles => not limits.are_angles(angles)) is some(at) {
     fail :invalid_angle(number, joints[at].name)
   }
+}
+
+fn report_joints(source: Skeleton, target: Skeleton, sources: [Size?]) -> List<JointReport> {
+  List.filled_by(sources.size, to => JointReport {
+    name: target.joints()[to].name,
+    motion: if sources[to] is some(from) { :follows(source.joints()[from].name) } else { :at_rest },
+  })
+}
+
+fn unused_sources(source: Skeleton, sources: [Size?]) -> List<Text> {
+  used = Set.of(sources.filter_map(from => from))
+  var unused = List<Text>()
+  for from, joint in source.joints() {
+    if not used.has(from) { unused.push(joint.name) }
+  }
+
+  unused
 }

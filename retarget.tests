@@ -58,3 +58,35 @@ test "a frame needs three angles for each source joint" {
 }
 
 expect matching_names(rig(["a", "b", "c"]), rig(["c", "d", "a"])) == [("c", "c"), ("a", "a")]
+
+test "the report says which joints follow a source, and which sources are left out" {
+  report = transfer(rig(["a", "b", "c"]), rig(["x", "y"]), [("b", "y")], []).report
+  expect report.joints == [
+    JointReport { name: "x", motion: :at_rest },
+    JointReport { name: "y", motion: :follows("b") },
+  ]
+
+  expect report.unused_sources == ["a", "c"] and report.hits == []
+}
+
+test "the report has each joint and frame that hit a limit" {
+  limits = Limits { x: Range(-20.0, 20.0), y: Range(-20.0, 20.0), z: Range(-20.0, 20.0) }
+  target = Skeleton([
+    Joint { name: "a", order: :xyz, limits },
+    Joint { name: "b", parent: "a", order: :xyz, limits },
+  ])
+
+  (inside, wide) = (Angles { x: 5.0 }, Angles { x: 30.0, y: 10.0, z: -45.0 })
+  frames: List<Frame> = [[inside, wide], [inside, inside], [Angles { y: 21.0 }, wide]]
+  hits = transfer(rig(["a", "b"]), target, [("b", "b"), ("a", "a")], frames).report.hits
+  expect hits.map(hit => "{hit.frame} {hit.joint} {hit.axes}")
+    == ["0 b [x, z]", "2 a [y]", "2 b [x, z]"]
+  expect is_near(hits[0].wanted, wide)
+}
+
+test "reaching a limit isn't a hit, but passing it by the tolerance is" {
+  target = lone(:zxy, limits: Limits { x: Range(0.0, 33.3) })
+  frames: List<Frame> = [[Angles { x: 33.3 }], [Angles {}], [Angles { x: 33.3 + tolerance }]]
+  clip = transfer(lone(:xyz), target, [("knee", "knee")], frames)
+  expect clip.report.hits.map(hit => hit.frame) == [2]
+}
