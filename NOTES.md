@@ -29,3 +29,5 @@
   counts as no limit here.
 - Each axis is clamped by itself, except within 15 degrees of gimbal lock. There the first and last
   axes nearly line up, so each takes up some of what's clamped off the other.
+- If two joints have the same order and rest rotation, from their parents and from the world, angles
+  that are within the limits are copied exactly as they were written.

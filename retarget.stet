@@ -82,8 +82,15 @@ pub fn transfer(source: Skeleton, target: Skeleton, names: [(Text, Text)], frame
     check_frame(source, number, frame)
     for to, joint in target.joints() {
       mapping = mappings[to] else continue
+      given = frame[mapping.from]
+      if mapping.is_direct and joint.limits.allows(given) {
+        // Nothing has to change, so the animator's own numbers are kept.
+        pose[to] = given
+        continue
+      }
+
       gimbal = Gimbal { order: joint.order, rest: joint.rest, limits: joint.limits }
-      Fit { angles, wanted } = gimbal.fit(mapping.rotation(frame[mapping.from]), pose[to])
+      Fit { angles, wanted } = gimbal.fit(mapping.rotation(given), pose[to])
       pose[to] = angles
       axes = gimbal.hit_axes(wanted)
       if not axes.is_empty() {
@@ -118,6 +125,11 @@ fn check_frame(source: Skeleton, number: Size, frame: Frame) fails FrameError {
 }
 
 fn report_joints(source: Skeleton, target: Skeleton, sources: [Size?]) -> List<JointReport> {
+  proved require sources.size == target.joints().size
+  proved require every each in sources {
+    if each is some(from) { from < source.joints().size }
+  }
+
   List.filled_by(sources.size, to => JointReport {
     name: target.joints()[to].name,
     motion: if sources[to] is some(from) { :follows(source.joints()[from].name) } else { :at_rest },

@@ -90,3 +90,36 @@ test "reaching a limit isn't a hit, but passing it by the tolerance is" {
   clip = transfer(lone(:xyz), target, [("knee", "knee")], frames)
   expect clip.report.hits.map(hit => hit.frame) == [2]
 }
+
+test "identical skeletons give back the very same angles" {
+  arm = Skeleton([
+    Joint { name: "a", order: each(Order.all), rest: Angles { x: 12.3, y: -45.6, z: 7.0 } },
+    Joint { name: "b", parent: "a", order: :zxy, rest: Angles { y: 90.0 } },
+  ])
+
+  frames: List<Frame> = [
+    [Angles { x: 725.0, y: 170.0, z: -0.1 }, Angles { x: 90.0, y: 33.0, z: 44.0 }],
+    [Angles { x: -max_angle }, Angles { x: 179.0, y: 179.0, z: 179.0 }],
+  ]
+
+  clip = transfer(arm, arm, matching_names(arm, arm), frames)
+  expect clip.frames == frames and clip.report.hits == []
+}
+
+test "identical skeletons still keep to their limits" {
+  knee = lone(:zxy, limits: Limits { x: Range(0.0, 150.0) })
+  frames: List<Frame> = [[Angles { x: -10.0 }], [Angles { x: 400.0 }]]
+  clip = transfer(knee, knee, matching_names(knee, knee), frames)
+  expect is_near(clip.frames[0][0], Angles {}) and is_near(clip.frames[1][0], Angles { x: 40.0 })
+  expect clip.report.hits.map(hit => hit.frame) == [0]
+}
+
+test "joints that look alike are still converted if their parents rest differently" {
+  target = Skeleton([
+    Joint { name: "thigh", order: :xyz, rest: Angles { z: 180.0 } },
+    Joint { name: "knee", parent: "thigh", order: :xyz },
+  ])
+
+  clip = transfer(lone(:xyz), target, [("knee", "knee")], [[Angles { x: 40.0 }]])
+  expect is_near(clip.frames[0][1], Angles { x: -40.0 })
+}

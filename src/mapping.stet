@@ -2,11 +2,20 @@
 
 must not panic
 
+import arrays
 import ./euler { Angles, Order, Rotation }
 import ./skeleton { Skeleton }
 
 // All that doesn't change between frames is multiplied out into `before` and `after`.
-pub type Mapping { pub readonly from: Size, source_order: Order, before: Rotation, after: Rotation }
+pub type Mapping {
+  pub readonly from: Size,
+  // True if the joints have the same order and rest the same way, so that the source's angles mean
+  // the same thing on the target.
+  pub readonly is_direct: Bool,
+  source_order: Order,
+  before: Rotation,
+  after: Rotation,
+}
 
 // `from` and `to` are the joints' positions in their skeletons.
 pub fn Mapping.new(source: Skeleton, from: Size, target: Skeleton, to: Size) -> Mapping {
@@ -19,10 +28,20 @@ pub fn Mapping.new(source: Skeleton, from: Size, target: Skeleton, to: Size) -> 
 
   // target = target rest * reframe * (source rest^-1 * source) * reframe^-1
   before = target_joint.rest_rotation().times(reframe).times(source_joint.rest_rotation().inverse())
-  Mapping { from, source_order: source_joint.order, before, after: reframe.inverse() }
+
+  is_direct = source_joint.order == target_joint.order
+    and source_joint.rest == target_joint.rest
+    and has_same_bits(source.world_rest(from), target.world_rest(to))
+
+  Mapping { from, is_direct, source_order: source_joint.order, before, after: reframe.inverse() }
 }
 
 // Returns the target joint's rotation from its parent, given the source joint's.
 pub fn Mapping.rotation(self, source_angles: Angles) -> Rotation {
   @before.times(euler.to_rotation(source_angles, @source_order)).times(@after)
+}
+
+// Unlike `==`, this is true of any rotation and itself, with no need to rule out a NaN.
+fn has_same_bits(a: Rotation, b: Rotation) -> Bool {
+  arrays.map(a.parts, part => part.bits()) == arrays.map(b.parts, part => part.bits())
 }
