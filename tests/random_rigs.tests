@@ -1,0 +1,148 @@
+// Tries the package on random skeletons, against forward kinematics with plain matrices.
+import random { Rng }
+import retarget { Angles, Frame, Joint, Limits, Order, Range, Skeleton, tolerance, transfer }
+import ../src/model { Matrix, identity, matrix }
+
+// Half of these are multiples of 45 degrees, so that gimbal lock and the ends of ranges come up.
+fn any_angle(edit rng: Rng) -> F64 {
+  if rng.below(2) == 0 { 45.0 * F64(rng.below(17) - 8) } else { 720.0 * rng.float() - 360.0 }
+}
+
+fn any_angles(edit rng: Rng) -> Angles {
+  Angles { x: any_angle(edit rng), y: any_angle(edit rng), z: any_angle(edit rng) }
+}
+
+fn any_range(edit rng: Rng, rest: F64) -> Range? {
+  if rng.below(4) == 0 { return none }
+  Range(rest - any_angle(edit rng).abs() / 2.0, rest + any_angle(edit rng).abs() / 2.0)
+}
+
+// Each joint is named by its position, and its parent comes before it.
+fn any_joints(edit rng: Rng, has_limits: Bool) -> List<Joint> {
+  List.filled_by(1 + rng.below(6), at => {
+    rest = any_angles(edit rng)
+    var joint = Joint { name: "{at}", order: Order.all[rng.below(6)], rest }
+    if at > 0 { joint.parent = "{rng.below(at)}" }
+    if has_limits {
+      joint.limits.x = any_range(edit rng, rest.x)
+      joint.limits.y = any_range(edit rng, rest.y)
+      joint.limits.z = any_range(edit rng, rest.z)
+    }
+
+    joint
+  })
+}
+
+fn any_frames(edit rng: Rng, size: Size) -> List<Frame> {
+  List.filled_by(8, _ => List.filled_by(size, _ => any_angles(edit rng)))
+}
+
+fn parent_world(joints: [Joint], pose: [Angles], at: Size) -> Matrix {
+  parent = joints.find_where(joint => joint.name == joints[at].parent) else return identity
+  world(joints, pose, parent)
+}
+
+fn world(joints: [Joint], pose: [Angles], at: Size) -> Matrix {
+  parent_world(joints, pose, at).times(matrix(pose[at], joints[at].order))
+}
+
+fn rests(joints: [Joint]) -> List<Angles> { joints.map(joint => joint.rest) }
+
+// Returns how a pose has turned a joint away from rest, as seen in the world.
+fn world_turn(joints: [Joint], pose: [Angles], at: Size) -> Matrix {
+  world(joints, pose, at).times(world(joints, rests(joints), at).inverse())
+}
+
+// The same, if only this joint leaves its rest pose.
+fn lone_turn(joints: [Joint], at: Size, angles: Angles) -> Matrix {
+  var pose = rests(joints)
+  pose[at] = angles
+  world_turn(joints, pose, at)
+}
+
+fn is_inside(limit: Range?, angle: F64) -> Bool {
+  range = limit else return true
+  range.low <= angle <= range.high
+}
+
+fn keeps_to(limits: Limits, angles: Angles) -> Bool {
+  is_inside(limits.x, angles.x) and is_inside(limits.y, angles.y) and is_inside(limits.z, angles.z)
+}
+
+test "on trees of the same shape, every bone turns the same way in the world" (seed: Int) {
+  var rng = random.new(seed)
+  from = any_joints(edit rng, has_limits: false)
+  to = from.map(joint => Joint {
+    ..joint,
+    order: Order.all[rng.below(6)],
+    rest: any_angles(edit rng),
+  })
+
+  frames = any_frames(edit rng, from.size)
+  clip = transfer(Skeleton(from), Skeleton(to), from.map(joint => (joint.name, joint.name)), frames)
+  expect clip.report.hits == []
+  for number, frame in frames {
+    for at in 0..from.size {
+      turn = world_turn(to, clip.frames[number], at)
+      expect turn.degrees_from(world_turn(from, frame, at)) < tolerance
+    }
+  }
+}
+
+test "each joint stays at rest, turns as its source does, or is reported as a hit" (seed: Int) {
+  var rng = random.new(seed)
+  (from, to) = (any_joints(edit rng, has_limits: true), any_joints(edit rng, has_limits: true))
+
+  // A joint whose pick is past the last source isn't mapped.
+  picks = to.map(_ => rng.below(from.size + 1))
+  var names = List<(Text, Text)>()
+  for at, pick in picks {
+    if pick < from.size { names.push(("{pick}", "{at}")) }
+  }
+
+  frames = any_frames(edit rng, from.size)
+  clip = transfer(Skeleton(from), Skeleton(to), names, frames)
+  for number, frame in frames {
+    for at, joint in to {
+      (angles, pick) = (clip.frames[number][at], picks[at])
+      hits = clip.report.hits.filter(hit => hit.frame == number and hit.joint == joint.name)
+      expect keeps_to(joint.limits, angles)
+      if pick == from.size {
+        expect clip.report.joints[at].motion == :at_rest and angles == joint.rest and hits == []
+        continue
+      }
+
+      expect clip.report.joints[at].motion == :follows("{pick}")
+      asked = lone_turn(from, pick, frame[pick])
+      error = lone_turn(to, at, angles).degrees_from(asked)
+      if hits is [hit] {
+        expect error > 1e-9 and not keeps_to(joint.limits, hit.wanted)
+        expect lone_turn(to, at, hit.wanted).degrees_from(asked) < tolerance
+      } else {
+        expect hits == [] and error < tolerance
+      }
+    }
+  }
+}
+
+test "a pose that's sent to another skeleton and back is unchanged, with no hit" (seed: Int) {
+  var rng = random.new(seed)
+  home = any_joints(edit rng, has_limits: false).map(joint => Joint {
+    ..joint,
+    limits: Limits { x: Range(-20.0, 170.0), y: Range(-135.0, 45.0), z: Range(90.0, 200.0) },
+  })
+
+  away = home.map(joint => Joint { name: joint.name, order: :yzx, rest: any_angles(edit rng) })
+  names = home.map(joint => (joint.name, joint.name))
+  frames =
+    any_frames(edit rng, home.size).map(frame => frame.map(pose => home[0].limits.clamp(pose)))
+  there = transfer(Skeleton(home), Skeleton(away), names, frames)
+  back = transfer(Skeleton(away), Skeleton(home), names, there.frames)
+  expect back.report.hits == []
+  for number, frame in frames {
+    for at, joint in home {
+      returned = matrix(back.frames[number][at], joint.order)
+      expect returned.degrees_from(matrix(frame[at], joint.order)) < tolerance
+    }
+  }
+}
