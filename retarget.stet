@@ -73,32 +73,55 @@ pub FrameError is Shown {
 // joint and then a target joint that follows it. The other target joints stay at rest.
 pub fn transfer(source: Skeleton, target: Skeleton, names: [(Text, Text)], frames: [Frame]) -> Clip
     fails NameMapError | FrameError {
+  // Valid input is never refused, and gives a frame for each frame.
+  claim succeeds
+    == (name_map.is_valid(source, target, names)
+      and every frame in frames { is_frame_of(source, frame) })
+  claim if succeeds { result.frames.size == frames.size }
+
+  // No joint is ever outside its limits.
+  claim if succeeds {
+    every pose in result.frames { keeps_to_limits(target, pose) }
+  }
+
+  // The report says what the name map gave each joint, and a joint with no source stays at rest.
+  claim if succeeds {
+    result.report.joints.size == target.joints().size and every to, joint in target.joints() {
+      result.report.joints[to].name == joint.name and match result.report.joints[to].motion {
+        :follows(name) => names.has((name, joint.name))
+        :at_rest => (every pair in names { pair.1 != joint.name })
+          and every pose in result.frames { identical(pose[to], joint.rest) }
+      }
+    }
+  }
+
+  // Between identical skeletons, angles that are within the limits come back exactly.
+  claim if succeeds and identical(source, target) {
+    every number, frame in frames {
+      every at, joint in target.joints() {
+        if names.has((joint.name, joint.name)) and joint.limits.allows(frame[at]) {
+          identical(result.frames[number][at], frame[at])
+        }
+      }
+    }
+  }
+
   sources = name_map.resolve(source, target, names)
   mappings =
     List.filled_by(sources.size, to => sources[to].map(from => Mapping(source, from, target, to)))
 
-  var output = List<Frame>(), hits = List<LimitHit>(), pose = target.rest_pose()
+  var output = List<Frame>(), hits = List<LimitHit>()
+  rest_pose = target.rest_pose()
   for number, frame in frames {
-    check_frame(source, number, frame)
-    for to, joint in target.joints() {
-      mapping = mappings[to] else continue
-      given = frame[mapping.from]
-      if mapping.is_direct and joint.limits.allows(given) {
-        // Nothing has to change, so the animator's own numbers are kept.
-        pose[to] = given
-        continue
-      }
-
-      gimbal = Gimbal { order: joint.order, rest: joint.rest, limits: joint.limits }
-      Fit { angles, wanted } = gimbal.fit(mapping.rotation(given), pose[to])
-      pose[to] = angles
-      axes = gimbal.hit_axes(wanted)
-      if not axes.is_empty() {
-        hits.push(LimitHit { frame: number, joint: joint.name, axes, wanted })
-      }
+    invariant output.size == number
+    invariant every done in 0..number {
+      is_frame_of(source, frames[done])
+        and is_pose_for(target, mappings, frames[done], output[done])
     }
 
-    output.push(pose)
+    check_frame(source, number, frame)
+    previous = output.last() else rest_pose
+    output.push(pose_frame(target, mappings, number, frame, previous, edit hits))
   }
 
   report = Report {
@@ -116,7 +139,54 @@ pub fn matching_names(source: Skeleton, target: Skeleton) -> List<(Text, Text)> 
   shared_joints.map(joint => (joint.name, joint.name))
 }
 
+// Returns the target's pose for one source frame, and adds the limits that it hits to `hits`.
+fn pose_frame(
+  target: Skeleton,
+  mappings: [Mapping?],
+  number: Size,
+  frame: Frame,
+  previous: Frame,
+  edit hits: List<LimitHit>,
+) -> Frame {
+  proved require mappings.size == previous.size == target.joints().size
+  proved require every each in mappings {
+    if each is some(mapping) { mapping.from < frame.size }
+  }
+
+  claim is_pose_for(target, mappings, frame, result)
+
+  var pose = target.rest_pose()
+  for to, joint in target.joints() {
+    invariant pose.size == mappings.size
+    invariant every done in 0..to {
+      is_posed(target.joints()[done], mappings[done], frame, pose[done])
+    }
+
+    invariant every left in to..pose.size { identical(pose[left], target.joints()[left].rest) }
+
+    mapping = mappings[to] else continue
+    given = frame[mapping.from]
+    if mapping.is_direct and joint.limits.allows(given) {
+      // Nothing has to change, so the animator's own numbers are kept.
+      pose[to] = given
+      continue
+    }
+
+    gimbal = Gimbal { order: joint.order, rest: joint.rest, limits: joint.limits }
+    Fit { angles, wanted } = gimbal.fit(mapping.rotation(given), previous[to])
+    pose[to] = angles
+    axes = gimbal.hit_axes(wanted)
+    if not axes.is_empty() {
+      hits.push(LimitHit { frame: number, joint: joint.name, axes, wanted })
+    }
+  }
+
+  pose
+}
+
 fn check_frame(source: Skeleton, number: Size, frame: Frame) fails FrameError {
+  claim succeeds == is_frame_of(source, frame)
+
   joints = source.joints()
   if frame.size != joints.size { fail :wrong_size(number, frame.size, joints.size) }
   if frame.find_where(angles => not limits.are_angles(angles)) is some(at) {
@@ -144,4 +214,32 @@ fn unused_sources(source: Skeleton, sources: [Size?]) -> List<Text> {
   }
 
   unused
+}
+
+// The claims above are written in these terms.
+
+spec fn is_frame_of(source: Skeleton, frame: [Angles]) -> Bool {
+  frame.size == source.joints().size and every angles in frame { limits.are_angles(angles) }
+}
+
+spec fn keeps_to_limits(target: Skeleton, pose: [Angles]) -> Bool {
+  pose.size == target.joints().size
+    and every at, joint in target.joints() { joint.limits.allows(pose[at]) }
+}
+
+spec fn is_pose_for(
+  target: Skeleton,
+  mappings: [Mapping?],
+  frame: [Angles],
+  pose: [Angles],
+) -> Bool {
+  pose.size == mappings.size == target.joints().size
+    and every at, joint in target.joints() { is_posed(joint, mappings[at], frame, pose[at]) }
+}
+
+spec fn is_posed(joint: Joint, maybe_mapping: Mapping?, frame: [Angles], angles: Angles) -> Bool {
+  mapping = maybe_mapping else return identical(angles, joint.rest)
+  given = frame.get(mapping.from) else return false
+  joint.limits.allows(angles)
+    and if mapping.is_direct and joint.limits.allows(given) { identical(angles, given) }
 }

@@ -12,6 +12,8 @@ pub const max_angle = 1e9
 pub fn is_angle(degrees: F64) -> Bool { -max_angle <= degrees <= max_angle }
 
 pub fn are_angles(angles: Angles) -> Bool {
+  claim result == every axis: Axis { -1e9 <= angles.about(axis) <= 1e9 }
+
   is_angle(angles.x) and is_angle(angles.y) and is_angle(angles.z)
 }
 

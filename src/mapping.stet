@@ -20,6 +20,8 @@ pub type Mapping {
 // `from` and `to` are the joints' positions in their skeletons.
 pub fn Mapping.new(source: Skeleton, from: Size, target: Skeleton, to: Size) -> Mapping {
   require from < source.joints().size, to < target.joints().size
+  claim result.from == from
+  claim if identical(source, target) and from == to { result.is_direct }
 
   (source_joint, target_joint) = (source.joints()[from], target.joints()[to])
 

@@ -27,6 +27,7 @@ pub NameMapError is Shown {
 // Returns the position of each target joint's source, or none for a joint that stays at rest.
 pub fn resolve(source: Skeleton, target: Skeleton, names: [(Text, Text)]) -> List<Size?>
     fails NameMapError {
+  claim succeeds == is_valid(source, target, names)
   claim if succeeds {
     result.size == target.joints().size and every at, joint in target.joints() {
       match result[at] {
@@ -54,6 +55,7 @@ pub fn resolve(source: Skeleton, target: Skeleton, names: [(Text, Text)]) -> Lis
 // A source joint owns the group of target joints that follow it.
 fn link(source: Skeleton, target: Skeleton, names: [(Text, Text)]) -> Groups<Joint, Joint>
     fails NameMapError {
+  claim succeeds == is_linkable(source, target, names)
   claim if succeeds { result.joins(source.named.by_id, target.named.by_id) }
   claim if succeeds { links_are(result, source, target, names) }
 
@@ -61,6 +63,7 @@ fn link(source: Skeleton, target: Skeleton, names: [(Text, Text)]) -> Groups<Joi
   for at, (source_name, target_name) in names {
     invariant links.joins(source.named.by_id, target.named.by_id)
     invariant links_are(links, source, target, names[..at])
+    invariant is_linkable(source, target, names[..at])
 
     from = source.named.find(source_name) else fail :unknown_source(source_name)
     to = target.named.find(target_name) else fail :unknown_target(target_name)
@@ -69,6 +72,24 @@ fn link(source: Skeleton, target: Skeleton, names: [(Text, Text)]) -> Groups<Joi
   }
 
   links
+}
+
+// The names can be linked, and each target joint that they leave out rests within its limits.
+pub spec fn is_valid(source: Skeleton, target: Skeleton, names: [(Text, Text)]) -> Bool {
+  is_linkable(source, target, names) and every joint in target.joints() {
+    joint.limits.allows(joint.rest) or any pair in names { pair.1 == joint.name }
+  }
+}
+
+// Every name is a joint's, and no target joint has two sources.
+spec fn is_linkable(source: Skeleton, target: Skeleton, names: [(Text, Text)]) -> Bool {
+  every pair in names {
+    source.position_of(pair.0) is not none
+      and target.position_of(pair.1) is not none
+      and every other in names {
+        if other.1 == pair.1 { other.0 == pair.0 }
+      }
+  }
 }
 
 // Every link is a pair in the name map, and every pair is a link.

@@ -42,6 +42,7 @@ pub type Skeleton {
 }
   claim @world_rests.size == @named.by_id.values.size
   claim finds_by_name(@named)
+  claim every joint in @named.by_id.values { limits.are_angles(joint.rest) }
 
 // A name finds the joint that has it, and no other.
 spec fn finds_by_name(named: NamedIdMap<Text, Joint>) -> Bool {
@@ -58,6 +59,7 @@ pub fn Skeleton.new(joints: [Joint]) -> Skeleton fails SkeletonError {
   for position, joint in joints {
     invariant identical(named.by_id.values, joints[..position])
     invariant finds_by_name(named)
+    invariant every added in named.by_id.values { limits.are_angles(added.rest) }
 
     if not limits.are_angles(joint.rest) { fail :invalid_rest(joint.name) }
     if named.add(joint.name, joint) is none { fail :duplicate_name(joint.name) }
