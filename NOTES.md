@@ -24,10 +24,12 @@
 - A rotation can be spelled by several sets of angles. The one that passes the limits least is used,
   and among equals, the nearest to the frame before (or to the rest pose, in the first frame).
 - Passing a limit by 0.00001 degrees or less is rounding. It's clamped, but isn't reported.
-- A joint with a limit on only one axis never has both other axes more than 90 degrees from rest in
-  a computed pose, since that spelling would get around the limit. A range of 360 degrees or more
-  counts as no limit here.
+- A joint with a limit on only one axis could get around it by turning both other axes more than 90
+  degrees from rest, so that spelling isn't chosen, and the limit is hit. A range of 360 degrees or
+  more counts as no limit here.
 - Each axis is clamped by itself, except within 15 degrees of gimbal lock. There the first and last
   axes nearly line up, so each takes up some of what's clamped off the other.
 - If two joints have the same order and rest rotation, from their parents and from the world, angles
   that are within the limits are copied exactly as they were written.
+- Orders that repeat an axis, such as ZXZ, aren't accepted, since limits and angles are per axis.
+- A name map may repeat a pair, but may not give one target joint two sources.
