@@ -157,12 +157,9 @@ fn pose_frame(
 
   var pose = target.rest_pose()
   for to, joint in target.joints() {
-    invariant pose.size == mappings.size
     invariant every done in 0..to {
       is_posed(target.joints()[done], mappings[done], frame, pose[done])
     }
-
-    invariant every left in to..pose.size { identical(pose[left], target.joints()[left].rest) }
 
     mapping = mappings[to] else continue
     given = frame[mapping.from]

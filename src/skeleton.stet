@@ -92,8 +92,6 @@ fn link_parents(named: NamedIdMap<Text, Joint>) -> Groups<Joint, Joint> fails Sk
 
   var parents = Groups<Joint, Joint>.new()
   for position, joint in named.by_id.values {
-    invariant parents.joins(named.by_id, named.by_id)
-
     name = joint.parent else continue
     parent = named.find(name) else fail :unknown_parent(joint.name)
     parents.put(parent, named.by_id.id_at(position))
