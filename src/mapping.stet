@@ -2,7 +2,6 @@
 
 must not panic
 
-import arrays
 import ./euler { Angles, Order, Rotation }
 import ./skeleton { Skeleton }
 
@@ -45,5 +44,5 @@ pub fn Mapping.rotation(self, source_angles: Angles) -> Rotation {
 
 // Unlike `==`, this is true of any rotation and itself, with no need to rule out a NaN.
 fn has_same_bits(a: Rotation, b: Rotation) -> Bool {
-  arrays.map(a.parts, part => part.bits()) == arrays.map(b.parts, part => part.bits())
+  a.parts.map(part => part.bits()) == b.parts.map(part => part.bits())
 }
