@@ -74,7 +74,10 @@ pub fn Skeleton.joints(self) -> [Joint] { @named.by_id.values }
 
 // Returns where the joint with this name is in a frame.
 pub fn Skeleton.position_of(self, name: Str) -> Size? {
-  claim if result is some(position) { position < @joints().size }
+  claim if result is some(at) { at < @joints().size and @joints()[at].name == name }
+  claim if result is none {
+    every joint in @joints() { joint.name != name }
+  }
 
   @named.by_id.position_of(try @named.find(name))
 }
