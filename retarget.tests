@@ -123,3 +123,11 @@ test "joints that look alike are still converted if their parents rest different
   clip = transfer(lone(:xyz), target, [("knee", "knee")], [[Angles { x: 40.0 }]])
   expect is_near(clip.frames[0][1], Angles { x: -40.0 })
 }
+
+test "an error's message says where the fault is" {
+  expect "{FrameError.wrong_size(7, 1, 2)}" == "frame 7 has 1 rotation, and should have 2"
+  expect "{FrameError.invalid_angle(7, "hip")}".starts_with("in frame 7, an angle of hip ")
+  expect "{NameMapError.unknown_target("hip")}" == "the target skeleton has no joint named hip"
+  expect "{SkeletonError.unknown_parent("hip")}" == "the parent of hip isn't in the skeleton"
+  expect "{InvalidRange { low: 9.0, high: 1.5 }}".starts_with("9 to 1.5 isn't a range")
+}
