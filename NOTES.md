@@ -22,7 +22,8 @@
 ## Other rules
 - An angle outside its range goes to the end that's nearer around the circle.
 - A rotation can be spelled by several sets of angles. The one that passes the limits least is used,
-  and among equals, the nearest to the frame before (or to the rest pose, in the first frame).
+  and among equals, the nearest to the frame before (or to the rest pose, in the first frame). Two
+  that pass the limits by amounts within 0.00001 degrees of each other are equals.
 - Passing a limit by 0.00001 degrees or less is rounding. It's clamped, but isn't reported.
 - A joint with a limit on only one axis could get around it by turning both other axes more than 90
   degrees from rest, so that spelling isn't chosen, and the limit is hit. A range of 360 degrees or

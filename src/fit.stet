@@ -54,7 +54,7 @@ fn Gimbal.flip(self, angles: Angles) -> Angles {
 fn Gimbal.choose(self, a: Angles, b: Angles, previous: Angles) -> Angles {
   if @evades_limit(a) { return b }
   if @evades_limit(b) { return a }
-  if @cost(b, previous) < @cost(a, previous) { b } else { a }
+  if @cost(b, previous).is_below(@cost(a, previous)) { b } else { a }
 }
 
 // A joint with a limit on just one axis could get around it by turning the other two over, and a
@@ -87,7 +87,12 @@ fn Gimbal.spell_locked(self, plain: Angles, previous: Angles) -> Angles {
   for first in @stops(@order.first, previous) { splits.push((first, sign * (total - first))) }
 
   spellings = splits.map(((first, last)) => @wind(@order.angles(first, middle, last), previous))
-  spellings.min_by(angles => @cost(angles, previous)) else panic("each axis has a stop")
+  var best = spellings.first() else panic("each axis has a stop")
+  for angles in spellings {
+    if @cost(angles, previous).is_below(@cost(best, previous)) { best = angles }
+  }
+
+  best
 }
 
 fn Gimbal.stops(self, axis: Axis, previous: Angles) -> List<F64> {
@@ -117,15 +122,24 @@ fn pass_overshoot(from_limit: Range?, edit from: F64, to_limit: Range?, edit to:
   from = clamped
 }
 
-// Compares by how far the angles pass their limits, and then by how far they've moved.
-fn Gimbal.cost(self, angles: Angles, previous: Angles) -> (F64, F64) {
+// How far a spelling passes the limits, and how far it has moved, in degrees over all three axes.
+data Cost { outside: F64, moved: F64 }
+
+// Compares by `outside`, and then by `moved`. On a middle axis of 0 to 180, both spellings are
+// equally far outside, and if rounding settled that, the joint would flip from frame to frame.
+fn Cost.is_below(self, other: Cost) -> Bool {
+  is_tied = (@outside - other.outside).abs() <= rounding
+  if is_tied { @moved < other.moved } else { @outside < other.outside }
+}
+
+fn Gimbal.cost(self, angles: Angles, previous: Angles) -> Cost {
   var outside = 0.0, moved = 0.0
   for axis in Axis.all {
     outside += overshoot(@limits.about(axis), angles.about(axis))
     moved += (angles.about(axis) - previous.about(axis)).abs()
   }
 
-  (outside, moved)
+  Cost { outside, moved }
 }
 
 fn Gimbal.wind(self, angles: Angles, previous: Angles) -> Angles {
@@ -141,7 +155,7 @@ fn wind_angle(limit: Range?, angle: F64, previous: F64) -> F64 {
   goal = limits.clamp_to(limit, previous)
   near = nearest_turn(angle, goal)
   other = if near > goal { near - 360.0 } else { near + 360.0 }
-  if overshoot(limit, other) < overshoot(limit, near) { other } else { near }
+  if overshoot(limit, other) + rounding < overshoot(limit, near) { other } else { near }
 }
 
 fn nearest_turn(angle: F64, goal: F64) -> F64 { angle + 360.0 * ((goal - angle) / 360.0).round() }

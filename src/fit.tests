@@ -54,6 +54,25 @@ test "a free joint spins through several turns without a jump" {
   }
 }
 
+// Both spellings of each pose pass this elbow's limit equally, but for rounding.
+test "an elbow that's held past its limit doesn't flip between two equal spellings" {
+  elbow = gimbal(:zxy, Limits { x: Range(0.0, 180.0), y: Range(-175.0, 175.0) })
+  straight = Angles { y: 20.0, z: 10.0 }
+  for step in 1..60 {
+    fit = elbow.pose(Angles { ..straight, x: -1.3 * F64(step) }, straight)
+    expect is_near(fit.angles, straight)
+  }
+}
+
+test "an angle that's opposite its range stays at the end where it was" {
+  joint = gimbal(:xyz, Limits { x: Range(-10.3, 50.9), y: Range(-60.0, 60.0), z: Range(-9.0, 9.0) })
+  end = each(-10.3, 50.9)
+  for step in 0..50 {
+    opposite = Angles { x: 200.3, y: 1.1 * F64(step), z: 7.0 }
+    expect joint.pose(opposite, Angles { x: end }).angles.x == end
+  }
+}
+
 type Width = Int where 0 <= it <= 170
 
 // An angle, in a range that reaches `below` under it and `above` over it.
