@@ -27,7 +27,8 @@
 - Passing a limit by 0.00001 degrees or less is rounding. It's clamped, but isn't reported.
 - A joint with a limit on only one axis could get around it by turning both other axes more than 90
   degrees from rest, so that spelling isn't chosen, and the limit is hit. A range of 360 degrees or
-  more counts as no limit here.
+  more counts as no limit here. In gimbal lock, the first and last axes may still split their
+  turn in any way.
 - Each axis is clamped by itself, except within 15 degrees of gimbal lock. There the first and last
   axes nearly line up, so each takes up some of what's clamped off the other.
 - If two joints have the same order and rest rotation, from their parents and from the world, angles

@@ -122,7 +122,7 @@ fn pass_overshoot(from_limit: Range?, edit from: F64, to_limit: Range?, edit to:
   from = clamped
 }
 
-// How far a spelling passes the limits, and how far it has moved, in degrees over all three axes.
+// The degrees by which an angle, or all three, pass their limits, and by which they've moved.
 data Cost { outside: F64, moved: F64 }
 
 // Compares by `outside`, and then by `moved`. On a middle axis of 0 to 180, both spellings are
@@ -135,8 +135,9 @@ fn Cost.is_below(self, other: Cost) -> Bool {
 fn Gimbal.cost(self, angles: Angles, previous: Angles) -> Cost {
   var outside = 0.0, moved = 0.0
   for axis in Axis.all {
-    outside += overshoot(@limits.about(axis), angles.about(axis))
-    moved += (angles.about(axis) - previous.about(axis)).abs()
+    part = angle_cost(@limits.about(axis), angles.about(axis), previous.about(axis))
+    outside += part.outside
+    moved += part.moved
   }
 
   Cost { outside, moved }
@@ -155,7 +156,12 @@ fn wind_angle(limit: Range?, angle: F64, previous: F64) -> F64 {
   goal = limits.clamp_to(limit, previous)
   near = nearest_turn(angle, goal)
   other = if near > goal { near - 360.0 } else { near + 360.0 }
-  if overshoot(limit, other) + rounding < overshoot(limit, near) { other } else { near }
+  is_better = angle_cost(limit, other, previous).is_below(angle_cost(limit, near, previous))
+  if is_better { other } else { near }
+}
+
+fn angle_cost(limit: Range?, angle: F64, previous: F64) -> Cost {
+  Cost { outside: overshoot(limit, angle), moved: (angle - previous).abs() }
 }
 
 fn nearest_turn(angle: F64, goal: F64) -> F64 { angle + 360.0 * ((goal - angle) / 360.0).round() }

@@ -1,4 +1,7 @@
+import random { Rng }
 import ./model { is_near, matrix }
+import ./skeleton { Joint }
+import ./spelling_model { better_spelling, is_evasion }
 
 const rest = Angles {}
 
@@ -44,6 +47,24 @@ test "a joint with one limit doesn't get around it by turning over" {
   expect is_near(joint.pose(Angles { x: 170.0 }).angles, Angles { x: 150.0 })
 }
 
+test "a joint with one limit may turn its other axes up to 90 degrees from rest, or one further" {
+  rest_y = each(0.0, 170.0)
+  limits = Limits { x: Range(0.0, 60.0) }
+  joint = Gimbal { order: :yxz, rest: Angles { y: rest_y }, limits }
+  (y, z) = each((89.0, -89.0), (90.0, 90.0), (170.0, 90.0), (-45.0, 135.0))
+  pose = Angles { x: 40.0, y: rest_y + y, z }
+  expect is_near(joint.pose(pose, joint.rest).angles, pose)
+
+  over = joint.pose(Angles { x: 40.0, y: rest_y + 91.0, z: -91.0 }, joint.rest)
+  expect is_near(over.angles, Angles { x: 60.0, y: rest_y - 89.0, z: 89.0 })
+}
+
+test "a joint with two limits may turn its free axis all the way over" {
+  limits = Limits { x: Range(0.0, 60.0), y: each(Range(-20.0, 20.0), Range(-179.5, 179.5)) }
+  pose = Angles { x: 40.0, y: 10.0, z: each(100.0, -175.0) }
+  expect is_near(gimbal(each(Order.all), limits).pose(pose).angles, pose)
+}
+
 test "a free joint spins through several turns without a jump" {
   joint = gimbal(each(Order.all), Limits {})
   var previous = rest
@@ -71,6 +92,12 @@ test "an angle that's opposite its range stays at the end where it was" {
     opposite = Angles { x: 200.3, y: 1.1 * F64(step), z: 7.0 }
     expect joint.pose(opposite, Angles { x: end }).angles.x == end
   }
+}
+
+test "an angle that's opposite a locked axis is spelled on the side of a rest that's outside it" {
+  joint = gimbal(:xyz, Limits { z: Range(90.0, 90.0) })
+  expect is_near(joint.pose(Angles { z: -90.0 }, Angles { z: -100.0 }).wanted, Angles { z: -90.0 })
+  expect is_near(joint.pose(Angles { z: -90.0 }, Angles { z: 100.0 }).wanted, Angles { z: 270.0 })
 }
 
 type Width = Int where 0 <= it <= 170
@@ -127,5 +154,42 @@ test "a knee that wobbles by a degree doesn't twitch as it passes gimbal lock" {
     previous = knee().fit(rotation, previous).angles
     asked = matrix(wobble, :zxy).times(matrix(Angles { x: F64(tenths) / 10.0 }, :zxy))
     expect matrix(previous, :zxy).degrees_from(asked) < 4.0
+  }
+}
+
+// Half of these are multiples of 30 degrees, so that ties, lock and the ends of ranges come up.
+fn any_angle(edit rng: Rng) -> F64 {
+  if rng.below(2) == 0 { 30.0 * F64(rng.below(17) - 8) } else { 480.0 * rng.float() - 240.0 }
+}
+
+fn any_angles(edit rng: Rng) -> Angles {
+  Angles { x: any_angle(edit rng), y: any_angle(edit rng), z: any_angle(edit rng) }
+}
+
+fn any_range(edit rng: Rng) -> Range? {
+  low = any_angle(edit rng)
+  match rng.below(8) {
+    0 | 1 => none
+    2 => Range(low.round(), low.round() + [0.0, 359.0, 360.0, 500.0][rng.below(4)])
+    3 => Range(90.0 - low.abs() / 2.0, 90.0 + low.abs() / 2.0)  // Its two spellings tie.
+    else => Range(low, low + any_angle(edit rng).abs())
+  }
+}
+
+fn any_gimbal(edit rng: Rng) -> Gimbal {
+  limits = Limits { x: any_range(edit rng), y: any_range(edit rng), z: any_range(edit rng) }
+  Gimbal { order: Order.all[rng.below(6)], rest: any_angles(edit rng), limits }
+}
+
+test "no spelling suits the limits better than the one that's chosen" (seed: Int) {
+  var rng = random.new(seed)
+  for _ in 0..40 {
+    (joint, pose, previous) = (any_gimbal(edit rng), any_angles(edit rng), any_angles(edit rng))
+    wanted = joint.pose(pose, previous).wanted
+    expect matrix(wanted, joint.order).degrees_from(matrix(pose, joint.order)) < 1e-6
+
+    plain = Joint { name: "joint", order: joint.order, rest: joint.rest, limits: joint.limits }
+    expect not is_evasion(plain, wanted)
+    expect better_spelling(plain, wanted, previous) == none
   }
 }

@@ -2,6 +2,7 @@
 import random { Rng }
 import retarget { Angles, Frame, Joint, Limits, Order, Range, Skeleton, tolerance, transfer }
 import ../src/model { Matrix, identity, matrix }
+import ../src/spelling_model { better_spelling }
 
 // Half of these are multiples of 45 degrees, so that gimbal lock and the ends of ranges come up.
 fn any_angle(edit rng: Rng) -> F64 {
@@ -115,11 +116,15 @@ test "each joint stays at rest, turns as its source does, or is reported as a hi
       expect clip.report.joints[at].motion == :follows("{pick}")
       asked = lone_turn(from, pick, frame[pick])
       error = lone_turn(to, at, angles).degrees_from(asked)
+      previous = if number == 0 { joint.rest } else { clip.frames[number - 1][at] }
       if hits is [hit] {
         expect error > 1e-9 and not keeps_to(joint.limits, hit.wanted)
         expect lone_turn(to, at, hit.wanted).degrees_from(asked) < tolerance
+        expect better_spelling(joint, hit.wanted, previous) == none
       } else {
         expect hits == [] and error < tolerance
+        is_copied = angles == frame[pick]
+        expect is_copied or better_spelling(joint, angles, previous) == none
       }
     }
   }

@@ -1,0 +1,86 @@
+// A plain model of which angles should spell a rotation, written from NOTES.md. It lists the
+// candidates and tries each, and calls nothing in fit.stet.
+import ./euler { Angles, Axis }
+import ./limits { Limits, Range }
+import ./model { matrix }
+import ./skeleton { Joint }
+
+// Amounts that are this close are equal. It's well under the package's allowance for rounding.
+const noise = 1e-7
+
+// Returns a spelling of the same rotation that the joint should have taken in place of `chosen`.
+pub fn better_spelling(joint: Joint, chosen: Angles, previous: Angles) -> Angles? {
+  for rival in rivals(joint, chosen) {
+    wound = Angles {
+      x: best_winding(joint.limits.x, rival.x, previous.x),
+      y: best_winding(joint.limits.y, rival.y, previous.y),
+      z: best_winding(joint.limits.z, rival.z, previous.z),
+    }
+
+    gain = total_outside(joint.limits, chosen) - total_outside(joint.limits, wound)
+    is_nearer = distance(wound, previous) < distance(chosen, previous) - 1e-4
+    if gain > 1e-4 or (gain > -noise and is_nearer) { return wound }
+  }
+
+  none
+}
+
+// True if the joint has a limit on just one axis, and these angles get around it.
+pub fn is_evasion(joint: Joint, angles: Angles) -> Bool {
+  var limited = 0, turned_over = 0
+  for axis in Axis.all {
+    if joint.limits.about(axis) is some(range) and range.high - range.low < 360.0 {
+      limited += 1
+    } else if (angles.about(axis) - joint.rest.about(axis)).to_radians().cos() < -1e-6 {
+      turned_over += 1
+    }
+  }
+
+  limited == 1 and turned_over == 2 and not is_locked(joint, angles)
+}
+
+pub fn outside(limit: Range?, angle: F64) -> F64 {
+  range = limit else return 0.0
+  max(0.0, max(range.low - angle, angle - range.high))
+}
+
+fn is_locked(joint: Joint, angles: Angles) -> Bool {
+  angles.about(joint.order.middle).to_radians().cos().abs() < 1e-7
+}
+
+// Returns the spellings that the joint may use, leaving out whole turns. In gimbal lock there's no
+// end to them, so this lists one for each 5 degrees.
+fn rivals(joint: Joint, angles: Angles) -> List<Angles> {
+  order = joint.order
+  (first, middle, last) =
+    (angles.about(order.first), angles.about(order.middle), angles.about(order.last))
+  if not is_locked(joint, angles) {
+    both: List<Angles> = [angles, order.angles(first + 180.0, 180.0 - middle, last + 180.0)]
+    return both.filter(spelling => not is_evasion(joint, spelling))
+  }
+
+  opposed = order.angles(first + 90.0, middle, last - 90.0)
+  sign = if matrix(opposed, order).degrees_from(matrix(angles, order)) < 1.0 { -5.0 } else { 5.0 }
+  List.filled_by(72, i => order.angles(first + 5.0 * F64(i), middle, last + sign * F64(i)))
+}
+
+// Tries three whole turns either way.
+fn best_winding(limit: Range?, angle: F64, previous: F64) -> F64 {
+  var best = angle
+  for turns in -3..=3 {
+    wound = angle + 360.0 * F64(turns)
+    gain = outside(limit, best) - outside(limit, wound)
+    is_nearer = (wound - previous).abs() < (best - previous).abs()
+    if gain > noise or (gain > -noise and is_nearer) { best = wound }
+  }
+
+  best
+}
+
+fn total_outside(limits: Limits, angles: Angles) -> F64 {
+  outside(limits.x, angles.x) + outside(limits.y, angles.y) + outside(limits.z, angles.z)
+}
+
+fn distance(a: Angles, b: Angles) -> F64 {
+  (a.x - b.x).abs() + (a.y - b.y).abs() + (a.z - b.z).abs()
+}
