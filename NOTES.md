@@ -30,7 +30,8 @@
   more counts as no limit here. In gimbal lock, the first and last axes may still split their
   turn in any way.
 - Each axis is clamped by itself, except within 15 degrees of gimbal lock. There the first and last
-  axes nearly line up, so each takes up some of what's clamped off the other.
+  axes nearly line up, so each takes up some of what's clamped off the other: all of it in the
+  lock, three quarters at 7.5 degrees, and none at 15.
 - If two joints have the same order and rest rotation, from their parents and from the world, angles
   that are within the limits are copied exactly as they were written.
 - Orders that repeat an axis, such as ZXZ, aren't accepted, since limits and angles are per axis.

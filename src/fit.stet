@@ -109,17 +109,15 @@ fn Gimbal.share_overshoot(self, angles: Angles) -> Angles {
 
   share = (1.0 - distance * distance) * @lock_sign(angles)
   (first_limit, last_limit) = (@limits.about(@order.first), @limits.about(@order.last))
-  var first = angles.about(@order.first), last = angles.about(@order.last)
-  pass_overshoot(first_limit, edit first, last_limit, edit last, share)
-  pass_overshoot(last_limit, edit last, first_limit, edit first, share)
-  @order.angles(first, angles.about(@order.middle), last)
+  (first, last) = (angles.about(@order.first), angles.about(@order.last))
+  new_last = take_up(last_limit, last, share * (first - limits.clamp_to(first_limit, first)))
+  new_first = take_up(first_limit, first, share * (last - nearest_turn(new_last, last)))
+  @order.angles(new_first, angles.about(@order.middle), new_last)
 }
 
-// Clamps `from`, and turns `to` by a share of what that took off.
-fn pass_overshoot(from_limit: Range?, edit from: F64, to_limit: Range?, edit to: F64, share: F64) {
-  clamped = limits.clamp_to(from_limit, from)
-  to = wind_angle(to_limit, to + share * (from - clamped), to)
-  from = clamped
+// Turns an axis on from the angle that it wanted, as far as its limit lets it.
+fn take_up(limit: Range?, wanted: F64, degrees: F64) -> F64 {
+  limits.clamp_to(limit, wind_angle(limit, wanted + degrees, wanted))
 }
 
 // The degrees by which an angle, or all three, pass their limits, and by which they've moved.

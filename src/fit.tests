@@ -157,6 +157,54 @@ test "a knee that wobbles by a degree doesn't twitch as it passes gimbal lock" {
   }
 }
 
+// Its outer axes are limited to 10 and to 30 degrees either way, in whichever order.
+fn shoulder(order: Order) -> Gimbal {
+  reach = order.angles(10.0, 120.0, 30.0)
+  (x, y, z) = (Range(-reach.x, reach.x), Range(-reach.y, reach.y), Range(-reach.z, reach.z))
+  gimbal(order, Limits { x, y, z })
+}
+
+// Returns 1 if the outer axes turn the same way in gimbal lock, or -1 if they oppose each other.
+fn alignment(order: Order, middle: F64) -> F64 {
+  (first, last) = (order.angles(40.0, middle, 0.0), order.angles(0.0, middle, 40.0))
+  if matrix(first, order).degrees_from(matrix(last, order)) < 1.0 { 1.0 } else { -1.0 }
+}
+
+test "near gimbal lock, each outer axis takes a share of the other's overshoot, which fades out" {
+  (order, lock, side) = (each(Order.all), each(90.0, -90.0), each(1.0, -1.0))
+  (joint, sign) = (shoulder(order), alignment(order, lock))
+  for (gap, share) in [(1.5, 0.99), (7.5, 0.75), (13.5, 0.19), (15.0, 0.0), (16.0, 0.0)] {
+    middle = lock + side * gap
+    first_over = joint.pose(order.angles(18.0, middle, 1.0))
+    expect is_near(first_over.angles, order.angles(10.0, middle, 1.0 + sign * share * 8.0))
+    last_over = joint.pose(order.angles(1.0, middle, -36.0))
+    expect is_near(last_over.angles, order.angles(1.0 - sign * share * 6.0, middle, -30.0))
+  }
+}
+
+test "near gimbal lock, overshoots that cancel leave both axes at their limits" {
+  fit = shoulder(:xyz).pose(Angles { x: 40.0, y: 78.0, z: -58.0 })
+  expect is_near(fit.angles, Angles { x: 10.0, y: 78.0, z: -30.0 })
+}
+
+test "near gimbal lock, an axis that passes the end of a full turn has nothing to give back" {
+  joint = gimbal(:xyz, Limits { x: Range(-10.0, 10.0), z: Range(-180.0, 180.0) })
+  fit = joint.pose(Angles { x: 30.0, y: 82.5, z: 170.0 })
+  expect is_near(fit.angles, Angles { x: 10.0, y: 82.5, z: -175.0 })
+}
+
+test "a clamped joint doesn't jump on its way into gimbal lock and out again" {
+  (order, lock) = (each(Order.all), each(90.0, -90.0))
+  (first, last) = each((25.0, 0.0), (0.0, -45.0), (-25.0, 25.0), (25.0, 45.0))
+  joint = shoulder(order)
+  var previous = joint.pose(order.angles(first, lock - 25.0, last)).angles
+  for quarters in -99..100 {
+    angles = joint.pose(order.angles(first, lock + F64(quarters) / 4.0, last), previous).angles
+    expect matrix(angles, order).degrees_from(matrix(previous, order)) < 1.0
+    previous = angles
+  }
+}
+
 // Half of these are multiples of 30 degrees, so that ties, lock and the ends of ranges come up.
 fn any_angle(edit rng: Rng) -> F64 {
   if rng.below(2) == 0 { 30.0 * F64(rng.below(17) - 8) } else { 480.0 * rng.float() - 240.0 }
@@ -191,5 +239,35 @@ test "no spelling suits the limits better than the one that's chosen" (seed: Int
     plain = Joint { name: "joint", order: joint.order, rest: joint.rest, limits: joint.limits }
     expect not is_evasion(plain, wanted)
     expect better_spelling(plain, wanted, previous) == none
+  }
+}
+
+test "over 15 degrees from gimbal lock, each axis is clamped by itself" (seed: Int) {
+  var rng = random.new(seed)
+  for _ in 0..40 {
+    joint = any_gimbal(edit rng)
+    middle = 180.0 * F64(rng.below(2)) + 149.98 * rng.float() - 74.99
+    pose = joint.order.angles(any_angle(edit rng), middle, any_angle(edit rng))
+    fit = joint.pose(pose, any_angles(edit rng))
+    expect fit.angles == joint.limits.clamp(fit.wanted)
+  }
+}
+
+test "near gimbal lock, sharing is never further from the pose than plain clamping" (seed: Int) {
+  var rng = random.new(seed)
+  for _ in 0..40 {
+    joint = any_gimbal(edit rng)
+    (order, gap) = (joint.order, [0.0, 2.0, 30.0][rng.below(3)] * (rng.float() - 0.5))
+    middle = 180.0 * F64(rng.below(2)) - 90.0 + gap
+    pose = order.angles(any_angle(edit rng), middle, any_angle(edit rng))
+    fit = joint.pose(pose, any_angles(edit rng))
+    plain = joint.limits.clamp(fit.wanted)
+    expect fit.angles.about(order.middle) == plain.about(order.middle)
+
+    // The share suits the middle angle that was wanted. At another, either way may be nearer.
+    if joint.hit_axes(fit.wanted).has(order.middle) { continue }
+
+    error = matrix(fit.angles, order).degrees_from(matrix(pose, order))
+    expect error < matrix(plain, order).degrees_from(matrix(pose, order)) + 1e-4
   }
 }

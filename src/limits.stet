@@ -74,8 +74,19 @@ pub fn Limits.allows(self, angles: Angles) -> Bool {
 // Clamps each angle to its own range.
 pub fn Limits.clamp(self, angles: Angles) -> Angles {
   claim @allows(result)
+  claim is_clamped(@x, angles.x, result.x)
+    and is_clamped(@y, angles.y, result.y)
+    and is_clamped(@z, angles.z, result.z)
 
   Angles { x: clamp_to(@x, angles.x), y: clamp_to(@y, angles.y), z: clamp_to(@z, angles.z) }
 }
 
 internal fn clamp_to(limit: Range?, angle: F64) -> F64 { limit?.clamp(angle) else angle }
+
+// An angle that's free or in range is left alone, and any other goes to the end that it passed.
+pub spec fn is_clamped(limit: Range?, before: F64, after: F64) -> Bool {
+  range = limit else return identical(after, before)
+  (if range.low <= before <= range.high { identical(after, before) })
+    and (if before < range.low { after == range.low })
+    and (if before > range.high { after == range.high })
+}
