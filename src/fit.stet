@@ -26,6 +26,9 @@ pub data Fit { angles: Angles, wanted: Angles }
 // curves don't jump between frames.
 pub fn Gimbal.fit(self, rotation: Rotation, previous: Angles) -> Fit {
   claim @limits.allows(result.angles)
+  claim if passed_axes(@limits, result.wanted).is_empty() {
+    is_trimmed(@limits, result.wanted, result.angles)
+  }
 
   plain = euler.from_rotation(rotation, @order)
   wanted = if @degrees_from_lock(plain) <= rounding {
@@ -39,6 +42,8 @@ pub fn Gimbal.fit(self, rotation: Rotation, previous: Angles) -> Fit {
 
 // Returns the axes on which these angles hit a limit.
 pub fn Gimbal.hit_axes(self, wanted: Angles) -> List<Axis> {
+  claim result == passed_axes(@limits, wanted)
+
   Axis.all.filter(axis => overshoot(@limits.about(axis), wanted.about(axis)) > 0.0)
 }
 
@@ -105,7 +110,7 @@ fn Gimbal.stops(self, axis: Axis, previous: Angles) -> List<F64> {
 // That fades out toward the edge of the zone, so that a joint doesn't jump as it enters.
 fn Gimbal.share_overshoot(self, angles: Angles) -> Angles {
   distance = @degrees_from_lock(angles) / lock_zone
-  if distance >= 1.0 { return angles }
+  if distance >= 1.0 or @hit_axes(angles).is_empty() { return angles }
 
   share = (1.0 - distance * distance) * @lock_sign(angles)
   (first_limit, last_limit) = (@limits.about(@order.first), @limits.about(@order.last))
@@ -166,8 +171,11 @@ fn nearest_turn(angle: F64, goal: F64) -> F64 { angle + 360.0 * ((goal - angle) 
 
 // Returns how far an angle is outside its range, or 0 if that's only rounding.
 fn overshoot(limit: Range?, angle: F64) -> F64 {
-  degrees = (angle - limits.clamp_to(limit, angle)).abs()
-  if degrees > rounding { degrees } else { 0.0 }
+  claim (result > 0.0) == is_past(limit, angle)
+
+  range = limit else return 0.0
+  (under, over) = (range.low - angle, angle - range.high)
+  if under > rounding { under } else if over > rounding { over } else { 0.0 }
 }
 
 // A range of a full turn rules nothing out.
@@ -178,4 +186,22 @@ fn is_free(limit: Range?) -> Bool {
 
 fn is_turned_over(angle: F64, rest: F64) -> Bool {
   (nearest_turn(angle, rest) - rest).abs() > 90.0 + rounding
+}
+
+// The axes on which an angle is more than 0.00001 degrees outside its range, in order.
+pub spec fn passed_axes(bounds: Limits, angles: Angles) -> [Axis] {
+  (if is_past(bounds.x, angles.x) { [Axis.x] } else { [] })
+    + (if is_past(bounds.y, angles.y) { [Axis.y] } else { [] })
+    + (if is_past(bounds.z, angles.z) { [Axis.z] } else { [] })
+}
+
+spec fn is_past(limit: Range?, angle: F64) -> Bool {
+  limit is some(range) and (range.low - angle > 1e-5 or angle - range.high > 1e-5)
+}
+
+// Each angle is the one that was wanted, or else the end of its range that that one passed.
+pub spec fn is_trimmed(bounds: Limits, wanted: Angles, angles: Angles) -> Bool {
+  limits.is_clamped(bounds.x, wanted.x, angles.x)
+    and limits.is_clamped(bounds.y, wanted.y, angles.y)
+    and limits.is_clamped(bounds.z, wanted.z, angles.z)
 }

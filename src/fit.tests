@@ -193,6 +193,14 @@ test "near gimbal lock, an axis that passes the end of a full turn has nothing t
   expect is_near(fit.angles, Angles { x: 10.0, y: 82.5, z: -175.0 })
 }
 
+test "passing a limit by rounding is clamped, but isn't a hit and moves no other axis" {
+  (joint, middle, side) = (shoulder(:xyz), each(0.0, 82.5), each(1.0, -1.0))
+  fit = joint.pose(Angles { x: side * 10.000009, y: middle })
+  expect joint.hit_axes(fit.wanted) == []
+  expect is_near(fit.angles, Angles { x: side * 10.0, y: middle })
+  expect joint.hit_axes(joint.pose(Angles { x: side * 10.000011, y: middle }).wanted) == [:x]
+}
+
 test "a clamped joint doesn't jump on its way into gimbal lock and out again" {
   (order, lock) = (each(Order.all), each(90.0, -90.0))
   (first, last) = each((25.0, 0.0), (0.0, -45.0), (-25.0, 25.0), (25.0, 45.0))
