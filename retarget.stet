@@ -95,6 +95,31 @@ pub fn transfer(source: Skeleton, target: Skeleton, names: [(Text, Text)], frame
     }
   }
 
+  // Every hit is on a mapped joint in one of the frames, and lists just the axes that it passed.
+  claim if succeeds {
+    every hit in result.report.hits {
+      hit.frame < frames.size and is_real(target, hit) and any pair in names { pair.1 == hit.joint }
+    }
+  }
+
+  // The hits are in order of frame and then of joint, so none is listed twice.
+  claim if succeeds { are_in_order(target, result.report.hits) }
+
+  // A mapped joint gets the angles that its own source asks for, or else there's a hit to say so.
+  claim if succeeds {
+    every number, frame in frames {
+      every to, joint in target.joints() {
+        every from, leader in source.joints() {
+          if names.has((leader.name, joint.name)) {
+            previous = if number == 0 { joint.rest } else { result.frames[number - 1][to] }
+            wanted = wanted_angles(joint, Mapping(source, from, target, to), frame[from], previous)
+            is_reported(result.report.hits, number, joint, wanted, result.frames[number][to])
+          }
+        }
+      }
+    }
+  }
+
   // Between identical skeletons, angles that are within the limits come back exactly.
   claim if succeeds and identical(source, target) {
     every number, frame in frames {
@@ -117,6 +142,16 @@ pub fn transfer(source: Skeleton, target: Skeleton, names: [(Text, Text)], frame
     invariant every done in 0..number {
       is_frame_of(source, frames[done])
         and is_pose_for(target, mappings, frames[done], output[done])
+    }
+
+    invariant every hit in hits {
+      hit.frame < number and is_real_and_mapped(target, mappings, hit)
+    }
+
+    invariant are_in_order(target, hits)
+    invariant every done in 0..number {
+      before = if done == 0 { rest_pose } else { output[done - 1] }
+      are_reported(hits, done, target.joints(), mappings, frames[done], before, output[done])
     }
 
     check_frame(source, number, frame)
@@ -153,13 +188,31 @@ fn pose_frame(
     if each is some(mapping) { mapping.from < frame.size }
   }
 
+  proved require every hit in hits { hit.frame < number }
+  proved require are_in_order(target, hits)
+
   claim is_pose_for(target, mappings, frame, result)
+  claim extends(hits, old hits)
+  claim every hit in hits[(old hits).size..] {
+    hit.frame == number and is_real_and_mapped(target, mappings, hit)
+  }
+
+  claim are_in_order(target, hits)
+  claim are_reported(hits, number, target.joints(), mappings, frame, previous, result)
 
   var pose = target.rest_pose()
   for to, joint in target.joints() {
     invariant every done in 0..to {
       is_posed(target.joints()[done], mappings[done], frame, pose[done])
     }
+
+    invariant extends(hits, old hits)
+    invariant every hit in hits[(old hits).size..] {
+      hit.frame == number and is_real_and_mapped(target, mappings, hit) and place(target, hit) < to
+    }
+
+    invariant are_in_order(target, hits)
+    invariant are_reported(hits, number, target.joints()[..to], mappings, frame, previous, pose)
 
     mapping = mappings[to] else continue
     given = frame[mapping.from]
@@ -239,4 +292,81 @@ spec fn is_posed(joint: Joint, maybe_mapping: Mapping?, frame: [Angles], angles:
   given = frame.get(mapping.from) else return false
   joint.limits.allows(angles)
     and if mapping.is_direct and joint.limits.allows(given) { identical(angles, given) }
+}
+
+// What a joint's angles would be if they weren't clamped. This arithmetic is only tested.
+spec fn wanted_angles(joint: Joint, mapping: Mapping, given: Angles, previous: Angles) -> Angles {
+  if mapping.is_direct and joint.limits.allows(given) { return given }
+  gimbal = Gimbal { order: joint.order, rest: joint.rest, limits: joint.limits }
+  gimbal.fit(mapping.rotation(given), previous).wanted
+}
+
+// If the wanted angles pass a limit by more than rounding, there's a hit that holds them. Otherwise
+// the joint has no hit in this frame, and it has those angles, but for that rounding.
+spec fn is_reported(
+  hits: [LimitHit],
+  number: Int,
+  joint: Joint,
+  wanted: Angles,
+  angles: Angles,
+) -> Bool {
+  if fit.passed_axes(joint.limits, wanted).is_empty() {
+    fit.is_trimmed(joint.limits, wanted, angles)
+      and every hit in hits { hit.frame != number or hit.joint != joint.name }
+  } else {
+    any hit in hits {
+      hit.frame == number and hit.joint == joint.name and identical(hit.wanted, wanted)
+    }
+  }
+}
+
+// `is_reported` holds for each of these joints that's mapped, in one frame.
+spec fn are_reported(
+  hits: [LimitHit],
+  number: Int,
+  joints: [Joint],
+  mappings: [Mapping?],
+  frame: [Angles],
+  previous: [Angles],
+  pose: [Angles],
+) -> Bool {
+  joints.size <= pose.size
+    and pose.size == mappings.size == previous.size
+    and every at, joint in joints {
+      if mappings[at] is some(mapping) {
+        mapping.from < frame.size
+          and is_reported(
+            hits,
+            number,
+            joint,
+            wanted_angles(joint, mapping, frame[mapping.from], previous[at]),
+            pose[at],
+          )
+      }
+    }
+}
+
+// The hit names a target joint, and the one or more axes on which it wanted to pass its limits.
+spec fn is_real(target: Skeleton, hit: LimitHit) -> Bool {
+  at = target.position_of(hit.joint) else return false
+  not hit.axes.is_empty() and hit.axes == fit.passed_axes(target.joints()[at].limits, hit.wanted)
+}
+
+spec fn is_real_and_mapped(target: Skeleton, mappings: [Mapping?], hit: LimitHit) -> Bool {
+  at = target.position_of(hit.joint) else return false
+  is_real(target, hit) and at < mappings.size and mappings[at] is not none
+}
+
+spec fn extends(hits: [LimitHit], earlier: [LimitHit]) -> Bool {
+  earlier.size <= hits.size and every at, hit in earlier { identical(hits[at], hit) }
+}
+
+spec fn place(target: Skeleton, hit: LimitHit) -> Int { target.position_of(hit.joint) else -1 }
+
+spec fn are_in_order(target: Skeleton, hits: [LimitHit]) -> Bool {
+  every at in 1..hits.size {
+    hits[at - 1].frame < hits[at].frame
+      or (hits[at - 1].frame == hits[at].frame
+        and place(target, hits[at - 1]) < place(target, hits[at]))
+  }
 }

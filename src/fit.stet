@@ -190,6 +190,8 @@ fn is_turned_over(angle: F64, rest: F64) -> Bool {
 
 // The axes on which an angle is more than 0.00001 degrees outside its range, in order.
 pub spec fn passed_axes(bounds: Limits, angles: Angles) -> [Axis] {
+  claim if bounds.allows(angles) { result.is_empty() }
+
   (if is_past(bounds.x, angles.x) { [Axis.x] } else { [] })
     + (if is_past(bounds.y, angles.y) { [Axis.y] } else { [] })
     + (if is_past(bounds.z, angles.z) { [Axis.z] } else { [] })
