@@ -53,6 +53,7 @@ spec fn finds_by_name(named: NamedIdMap<Text, Joint>) -> Bool {
 
 // A joint may be listed before its parent, and there may be several roots.
 pub fn Skeleton.new(joints: [Joint]) -> Skeleton fails SkeletonError {
+  claim succeeds == is_valid(joints)
   claim if succeeds { identical(result.joints(), joints) }
 
   var named = NamedIdMap<Text, Joint>.new()
@@ -91,10 +92,17 @@ internal fn Skeleton.world_rest(self, position: Size) -> Rotation {
 }
 
 fn link_parents(named: NamedIdMap<Text, Joint>) -> Groups<Joint, Joint> fails SkeletonError {
+  proved require finds_by_name(named)
+  claim succeeds == has_every_parent(named.by_id.values)
   claim if succeeds { result.joins(named.by_id, named.by_id) }
+  claim if succeeds { links_parents(result, named.by_id, named.by_id.values.size) }
 
   var parents = Groups<Joint, Joint>.new()
   for position, joint in named.by_id.values {
+    invariant parents.joins(named.by_id, named.by_id)
+    invariant links_parents(parents, named.by_id, position)
+    invariant every done in named.by_id.values[..position] { has_parent(named.by_id.values, done) }
+
     name = joint.parent else continue
     parent = named.find(name) else fail :unknown_parent(joint.name)
     parents.put(parent, named.by_id.id_at(position))
@@ -107,15 +115,28 @@ fn link_parents(named: NamedIdMap<Text, Joint>) -> Groups<Joint, Joint> fails Sk
 // done and comes back down, with no recursion, so a chain can be any length.
 fn compose_rests(joints: IdMap<Joint>, parents: Groups<Joint, Joint>) -> List<Rotation>
     fails SkeletonError {
-  proved require parents.joins(joints, joints)
+  proved require parents.joins(joints, joints), links_parents(parents, joints, joints.values.size)
+  claim succeeds == has_no_loop(joints.values)
   claim if succeeds { result.size == joints.values.size }
 
-  var world_rests = Map<Id<Joint>, Rotation>()
-  joints.ids().map(id => {
+  spec all = joints.values
+  var world_rests = Map<Id<Joint>, Rotation>(), in_order = List<Rotation>()
+  for position in 0..joints.size() {
+    invariant in_order.size == position
+    invariant are_done(joints, world_rests)
+    invariant every at in 0..position { is_rooted(all, at, all.size) }
+
+    id = joints.id_at(position)
     var chain = List<Id<Joint>>(), next = some(id)
     while next is some(ancestor) and not world_rests.has(ancestor) {
       invariant if next is some(link) { joints.has(link) }
       invariant every link in chain { joints.has(link) }
+      invariant (chain.first() else next) == id
+      invariant every at, link in chain { parents.owner_of(link) == (chain.get(at + 1) else next) }
+      invariant if is_rooted(all, position, all.size) and next is some(link) {
+        is_rooted(all, joints.position_of(link), all.size - chain.size)
+      }
+
       decreases joints.values.size - chain.size
 
       // A chain with more links than there are joints has gone around a loop.
@@ -126,13 +147,85 @@ fn compose_rests(joints: IdMap<Joint>, parents: Groups<Joint, Joint>) -> List<Ro
 
     var rotation: Rotation = space.Quat.identity()
     if next is some(done) { rotation = world_rests[done] }
-    for link in reverse chain {
+    for at, link in reverse chain {
+      invariant are_done(joints, world_rests)
+      invariant if (chain.get(at) else next) is some(done) { world_rests.has(done) }
+
       rotation = rotation.times(joints.at(link).rest_rotation())
       world_rests[link] = rotation
     }
 
-    rotation
-  })
+    proof pigeonhole(world_rests.keys(), key => key, joints.ids())
+    prove world_rests.size <= all.size
+    prove world_rests.has(id)
+    in_order.push(rotation)
+  }
+
+  in_order
 }
 
 internal fn Joint.rest_rotation(self) -> Rotation { euler.to_rotation(@rest, @order) }
+
+// The claims above are written in these terms.
+
+// The joints have their own names and real rest angles, and make up one or more trees.
+pub spec fn is_valid(joints: [Joint]) -> Bool {
+  (every at, joint in joints {
+    limits.are_angles(joint.rest) and every other in joints[..at] { other.name != joint.name }
+  })
+    and has_every_parent(joints)
+    and has_no_loop(joints)
+}
+
+spec fn has_every_parent(joints: [Joint]) -> Bool {
+  every joint in joints { has_parent(joints, joint) }
+}
+
+spec fn has_parent(joints: [Joint], joint: Joint) -> Bool {
+  joint.parent is none or parent_of(joints, joint) is not none
+}
+
+spec fn parent_of(joints: [Joint], joint: Joint) -> Int? {
+  name = try joint.parent
+  joints.find_where(other => other.name == name)
+}
+
+// From any joint, the way up to a root passes no more joints than there are.
+spec fn has_no_loop(joints: [Joint]) -> Bool {
+  every at in 0..joints.size { is_rooted(joints, at, joints.size) }
+}
+
+// The way up from this joint to a root has at most `most` joints on it, counting both ends.
+spec fn is_rooted(joints: [Joint], at: Int, most: Int) -> Bool {
+  if most <= 0 { return false }
+  joint = joints.get(at) else return false
+  parent = parent_of(joints, joint) else return true
+  is_rooted(joints, parent, most - 1)
+}
+
+// The first `count` joints are linked to their parents, and the rest aren't linked yet.
+spec fn links_parents(parents: Groups<Joint, Joint>, joints: IdMap<Joint>, count: Int) -> Bool {
+  every at, joint in joints.values {
+    if at < count and parent_of(joints.values, joint) is some(parent) {
+      parents.owner_of(joints.id_at(at)) == joints.id_at(parent)
+    } else {
+      parents.owner_of(joints.id_at(at)) is none
+    }
+  }
+}
+
+// A joint is only done after its parent, so its way up passes no more joints than are done.
+spec fn are_done(joints: IdMap<Joint>, world_rests: Map<Id<Joint>, Rotation>) -> Bool {
+  every id, _ in world_rests {
+    joints.has(id) and is_rooted(joints.values, joints.position_of(id), world_rests.size)
+  }
+}
+
+proof fn stays_rooted(joints: [Joint], at: Int, most: Int, more: Int) {
+  about is_rooted(joints, at, most), is_rooted(joints, at, more)
+  claim if is_rooted(joints, at, most) and most <= more { is_rooted(joints, at, more) }
+
+  if most > 0 and joints.get(at) is some(joint) and parent_of(joints, joint) is some(parent) {
+    stays_rooted(joints, parent, most - 1, more - 1)
+  }
+}

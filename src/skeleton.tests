@@ -1,4 +1,4 @@
-import ./model { is_near }
+import ./model { identity, is_near, matrix }
 
 fn joint(name: Str, parent: Str? = none, rest: Angles = Angles {}) -> Joint {
   Joint { name, parent, order: :xyz, rest }
@@ -36,6 +36,47 @@ test "joints that aren't a tree are refused" {
 test "the joint that's blamed for a loop is in the loop" {
   joints = [joint("toe", "a"), joint("a", "b"), joint("b", "a"), joint("hip")]
   expect Skeleton(joints) fails :own_ancestor("a" | "b")
+}
+
+// Returns the joint and its ancestors. In a loop, it stops after going round at least once.
+fn lineage(joints: [Joint], name: Str) -> List<Joint> {
+  var line = List<Joint>(), next: Text? = name
+  while line.size <= joints.size and joints.first_where(each => each.name == next) is some(found) {
+    line.push(found)
+    next = found.parent
+  }
+
+  line
+}
+
+test "every way to link four joints gives the right rests, or blames a joint that's at fault" {
+  choices: List<Text?> = [none, "0", "1", "2", "3", "stranger"]
+  for code in 0..6.pow(4) {
+    joints = List.filled_by(4, at => Joint {
+      name: "{at}",
+      parent: choices[code / 6.pow(at) % 6],
+      order: Order.all[at],
+      rest: Angles { x: 10.0 + F64(at), y: 25.0 * F64(at), z: -40.0 },
+    })
+
+    skeleton = Skeleton(joints) catch error {
+      expect match error {
+        :unknown_parent(name) => lineage(joints, name)[0].parent == "stranger"
+        :own_ancestor(name) => lineage(joints, name).count(each => each.name == name) > 1
+        :duplicate_name(_) | :invalid_rest(_) => false
+      }
+
+      continue
+    }
+
+    for each in joints {
+      line = lineage(joints, each.name)
+      expect line.last()?.parent is none
+      var world = identity
+      for link in reverse line { world = world.times(matrix(link.rest, link.order)) }
+      expect matrix(skeleton.world_angles(each.name), :xyz).degrees_from(world) < 1e-9
+    }
+  }
 }
 
 test "a rest rotation has to be made of angles" {
