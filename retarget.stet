@@ -120,12 +120,13 @@ pub fn transfer(source: Skeleton, target: Skeleton, names: [(Text, Text)], frame
     }
   }
 
-  // Between identical skeletons, angles that are within the limits come back exactly.
-  claim if succeeds and identical(source, target) {
+  // Between skeletons of the same joints, angles within the limits come back exactly, with no hit.
+  claim if succeeds and identical(source.joints(), target.joints()) {
     every number, frame in frames {
       every at, joint in target.joints() {
         if names.has((joint.name, joint.name)) and joint.limits.allows(frame[at]) {
           identical(result.frames[number][at], frame[at])
+            and every hit in result.report.hits { hit.frame != number or hit.joint != joint.name }
         }
       }
     }

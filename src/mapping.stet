@@ -20,7 +20,7 @@ pub type Mapping {
 pub fn Mapping.new(source: Skeleton, from: Size, target: Skeleton, to: Size) -> Mapping {
   require from < source.joints().size, to < target.joints().size
   claim result.from == from
-  claim if identical(source, target) and from == to { result.is_direct }
+  claim if identical(source.joints(), target.joints()) and from == to { result.is_direct }
 
   (source_joint, target_joint) = (source.joints()[from], target.joints()[to])
 

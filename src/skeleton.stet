@@ -41,6 +41,7 @@ pub type Skeleton {
   world_rests: List<Rotation>,
 }
   claim @world_rests.size == @named.by_id.values.size
+  claim are_world_rests(@world_rests, @named.by_id.values)
   claim finds_by_name(@named)
   claim every joint in @named.by_id.values { limits.are_angles(joint.rest) }
 
@@ -117,12 +118,14 @@ fn compose_rests(joints: IdMap<Joint>, parents: Groups<Joint, Joint>) -> List<Ro
     fails SkeletonError {
   proved require parents.joins(joints, joints), links_parents(parents, joints, joints.values.size)
   claim succeeds == has_no_loop(joints.values)
-  claim if succeeds { result.size == joints.values.size }
+  claim if succeeds {
+    result.size == joints.values.size and are_world_rests(result, joints.values)
+  }
 
   spec all = joints.values
   var world_rests = Map<Id<Joint>, Rotation>(), in_order = List<Rotation>()
   for position in 0..joints.size() {
-    invariant in_order.size == position
+    invariant in_order.size == position and are_world_rests(in_order, all)
     invariant are_done(joints, world_rests)
     invariant every at in 0..position { is_rooted(all, at, all.size) }
 
@@ -149,7 +152,10 @@ fn compose_rests(joints: IdMap<Joint>, parents: Groups<Joint, Joint>) -> List<Ro
     if next is some(done) { rotation = world_rests[done] }
     for at, link in reverse chain {
       invariant are_done(joints, world_rests)
-      invariant if (chain.get(at) else next) is some(done) { world_rests.has(done) }
+      invariant match chain.get(at) else next {
+        some(done) => identical(world_rests.get(done), some(rotation))
+        none => identical(rotation, space.Quat.identity())
+      }
 
       rotation = rotation.times(joints.at(link).rest_rotation())
       world_rests[link] = rotation
@@ -203,6 +209,19 @@ spec fn is_rooted(joints: [Joint], at: Int, most: Int) -> Bool {
   is_rooted(joints, parent, most - 1)
 }
 
+spec fn are_world_rests(rotations: [Rotation], joints: [Joint]) -> Bool {
+  every at, rotation in rotations { identical(rotation, world_rest_of(joints, at, joints.size)) }
+}
+
+// The product of the rest rotations from a root down to this joint, if `is_rooted` holds.
+spec fn world_rest_of(joints: [Joint], at: Int, most: Int) -> Rotation {
+  origin: Rotation = space.Quat.identity()
+  if most <= 0 { return origin }
+  joint = joints.get(at) else return origin
+  parent = parent_of(joints, joint) else return origin.times(joint.rest_rotation())
+  world_rest_of(joints, parent, most - 1).times(joint.rest_rotation())
+}
+
 // The first `count` joints are linked to their parents, and the rest aren't linked yet.
 spec fn links_parents(parents: Groups<Joint, Joint>, joints: IdMap<Joint>, count: Int) -> Bool {
   every at, joint in joints.values {
@@ -216,14 +235,22 @@ spec fn links_parents(parents: Groups<Joint, Joint>, joints: IdMap<Joint>, count
 
 // A joint is only done after its parent, so its way up passes no more joints than are done.
 spec fn are_done(joints: IdMap<Joint>, world_rests: Map<Id<Joint>, Rotation>) -> Bool {
-  every id, _ in world_rests {
-    joints.has(id) and is_rooted(joints.values, joints.position_of(id), world_rests.size)
+  every id, rotation in world_rests {
+    joints.has(id)
+      and is_rooted(joints.values, joints.position_of(id), world_rests.size)
+      and identical(
+        rotation,
+        world_rest_of(joints.values, joints.position_of(id), world_rests.size),
+      )
   }
 }
 
 proof fn stays_rooted(joints: [Joint], at: Int, most: Int, more: Int) {
   about is_rooted(joints, at, most), is_rooted(joints, at, more)
-  claim if is_rooted(joints, at, most) and most <= more { is_rooted(joints, at, more) }
+  claim if is_rooted(joints, at, most) and most <= more {
+    is_rooted(joints, at, more)
+      and identical(world_rest_of(joints, at, more), world_rest_of(joints, at, most))
+  }
 
   if most > 0 and joints.get(at) is some(joint) and parent_of(joints, joint) is some(parent) {
     stays_rooted(joints, parent, most - 1, more - 1)

@@ -151,3 +151,23 @@ test "a pose that's sent to another skeleton and back is unchanged, with no hit"
     }
   }
 }
+
+test "two skeletons of the same joints, in any order, give back the very same angles" (seed: Int) {
+  var rng = random.new(seed)
+  from = any_joints(edit rng, has_limits: true)
+  var to = copy from
+  if rng.below(2) == 0 { rng.shuffle(edit to) }
+
+  frames = any_frames(edit rng, from.size).map(frame => {
+    List.filled_by(from.size, at => from[at].limits.clamp(frame[at]))
+  })
+
+  (source, target) = (Skeleton(from), Skeleton(to))
+  clip = transfer(source, target, retarget.matching_names(source, target), frames)
+  expect clip.report.hits == []
+  for number, frame in frames {
+    for at, joint in to {
+      expect clip.frames[number][at] == frame[joint.name.to_int() else panic("it's a position")]
+    }
+  }
+}
