@@ -124,6 +124,28 @@ test "joints that look alike are still converted if their parents rest different
   expect is_near(clip.frames[0][1], Angles { x: -40.0 })
 }
 
+test "joints that rest alike in the world are still converted if their own rests differ" {
+  source = Skeleton([
+    Joint { name: "thigh", order: :xyz, rest: Angles { z: 90.0 } },
+    Joint { name: "knee", parent: "thigh", order: :xyz },
+  ])
+
+  frames: List<Frame> = [[Angles { z: 90.0 }, Angles { z: 40.0 }]]
+  clip = transfer(source, lone(:xyz, Angles { z: 90.0 }), [("knee", "knee")], frames)
+  expect is_near(clip.frames[0][0], Angles { z: 130.0 })
+}
+
+test "angles are copied between joints that rest the same way, even in different skeletons" {
+  rest = Angles { x: 12.3, z: -7.0 }
+  target = Skeleton([
+    Joint { name: "prop", order: :yzx, rest: Angles { y: 50.0 } },
+    Joint { name: "shin", order: :zxy, rest, limits: Limits { y: Range(0.0, 180.0) } },
+  ])
+
+  written = Angles { x: 725.0, y: 170.0, z: -0.1 }
+  expect transfer(lone(:zxy, rest), target, [("knee", "shin")], [[written]]).frames[0][1] == written
+}
+
 test "an error's message says where the fault is" {
   expect "{FrameError.wrong_size(7, 1, 2)}" == "frame 7 has 1 rotation, and should have 2"
   expect "{FrameError.invalid_angle(7, "hip")}".starts_with("in frame 7, an angle of hip ")

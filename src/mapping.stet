@@ -22,6 +22,15 @@ pub fn Mapping.new(source: Skeleton, from: Size, target: Skeleton, to: Size) -> 
   claim result.from == from
   claim if identical(source.joints(), target.joints()) and from == to { result.is_direct }
 
+  // Angles are never copied between joints on which they'd mean different things.
+  claim if result.is_direct {
+    source.joints()[from].order == target.joints()[to].order
+      and source.joints()[from].rest == target.joints()[to].rest
+      and every part in 0..4 {
+        source.world_rest(from).parts[part].bits() == target.world_rest(to).parts[part].bits()
+      }
+  }
+
   (source_joint, target_joint) = (source.joints()[from], target.joints()[to])
 
   // This takes the source joint's axes to the target joint's, with both skeletons at rest.

@@ -171,3 +171,19 @@ test "two skeletons of the same joints, in any order, give back the very same an
     }
   }
 }
+
+// With so few rests and orders, two joints often match in some ways and not in others.
+fn any_plain_leg() -> List<Joint> {
+  (hip, knee) = (each(0.0, 90.0, -90.0), each(0.0, 90.0, -90.0))
+  [
+    Joint { name: "hip", order: :xyz, rest: Angles { z: hip } },
+    Joint { name: "knee", parent: "hip", order: each(Order.xyz, :zxy), rest: Angles { z: knee } },
+  ]
+}
+
+test "between legs that are partly alike, the knee turns as its source does" {
+  (from, to) = (any_plain_leg(), any_plain_leg())
+  bent = Angles { x: 40.0, y: -25.0, z: 10.0 }
+  clip = transfer(Skeleton(from), Skeleton(to), [("knee", "knee")], [[Angles {}, bent]])
+  expect lone_turn(to, 1, clip.frames[0][1]).degrees_from(lone_turn(from, 1, bent)) < tolerance
+}
