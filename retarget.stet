@@ -95,6 +95,14 @@ pub fn transfer(source: Skeleton, target: Skeleton, names: [(Text, Text)], frame
     }
   }
 
+  // The unused sources are the source joints that the name map leaves out.
+  claim if succeeds {
+    every name: Text {
+      result.report.unused_sources.has(name)
+        == (source.position_of(name) is not none and every pair in names { pair.0 != name })
+    }
+  }
+
   // Every hit is on a mapped joint in one of the frames, and lists just the axes that it passed.
   claim if succeeds {
     every hit in result.report.hits {
@@ -171,6 +179,13 @@ pub fn transfer(source: Skeleton, target: Skeleton, names: [(Text, Text)], frame
 
 // Returns a name map that pairs the joints that have the same name in both skeletons.
 pub fn matching_names(source: Skeleton, target: Skeleton) -> List<(Text, Text)> {
+  claim every pair: (Text, Text) {
+    result.has(pair)
+      == (pair.0 == pair.1
+        and source.position_of(pair.0) is not none
+        and target.position_of(pair.0) is not none)
+  }
+
   shared_joints = target.joints().filter(joint => source.position_of(joint.name) is not none)
   shared_joints.map(joint => (joint.name, joint.name))
 }
@@ -258,9 +273,17 @@ fn report_joints(source: Skeleton, target: Skeleton, sources: [Size?]) -> List<J
 }
 
 fn unused_sources(source: Skeleton, sources: [Size?]) -> List<Text> {
+  claim every name: Text {
+    result.has(name) == (source.position_of(name) is some(from) and not sources.has(from))
+  }
+
   used = Set.of(sources.filter_map(from => from))
   var unused = List<Text>()
   for from, joint in source.joints() {
+    invariant every name: Text {
+      unused.has(name) == (source.position_of(name) is some(at) and at < from and not used.has(at))
+    }
+
     if not used.has(from) { unused.push(joint.name) }
   }
 
