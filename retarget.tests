@@ -1,4 +1,4 @@
-import ./src/model { is_near }
+import ./src/model { is_near, matrix }
 
 fn rig(names: [Str]) -> Skeleton { Skeleton(names.map(name => Joint { name, order: :xyz })) }
 
@@ -55,6 +55,21 @@ test "a frame needs three angles for each source joint" {
   expect transfer(pair, pair, [], [[good, good], [good]]) fails FrameError.wrong_size(1, 1, 2)
   bad = Angles { z: each(F64.nan(), F64.infinity(), 2e9) }
   expect transfer(pair, pair, [], [[good, bad]]) fails FrameError.invalid_angle(0, "b")
+  expect transfer(pair, pair, [], [[good, good], [bad, good]]) fails FrameError.invalid_angle(
+    1,
+    "a",
+  )
+}
+
+// The other tests are measured by these, so they wouldn't notice one being loosened.
+expect tolerance == 0.0001 and max_angle == 1e9
+
+test "the largest angles are still converted within the tolerance" {
+  (from, to) = (each(Order.all), each(Order.all))
+  huge = Angles { x: max_angle, y: -max_angle, z: max_angle }  // 280 degrees past a whole turn
+  written = carry(lone(from), lone(to, Angles { x: max_angle - 280.0 }), huge)
+  exact = matrix(Angles { x: 280.0, y: -280.0, z: 280.0 }, from)
+  expect matrix(written, to).degrees_from(exact) < tolerance
 }
 
 expect matching_names(rig(["a", "b", "c"]), rig(["c", "d", "a"])) == [("c", "c"), ("a", "a")]

@@ -137,6 +137,12 @@ test "in gimbal lock, a turn that needs both ranges is split between them" {
   expect joint.hit_axes(fit.wanted) == [] and (fit.angles.x + fit.angles.z).is_near(290.0, 1e-9)
 }
 
+test "in gimbal lock, a joint that holds still keeps the split that it had" {
+  order = each(Order.all)
+  held = order.angles(4.0, each(90.0, -90.0), -7.0)
+  expect is_near(shoulder(order).pose(held, held).angles, held)
+}
+
 test "in gimbal lock, a turn that's more than both ranges is a hit" {
   joint = gimbal(:xyz, Limits { x: Range(-10.0, 10.0), z: Range(-20.0, 20.0) })
   fit = joint.pose(Angles { x: 50.0, y: 90.0 })
@@ -191,6 +197,12 @@ test "near gimbal lock, an axis that passes the end of a full turn has nothing t
   joint = gimbal(:xyz, Limits { x: Range(-10.0, 10.0), z: Range(-180.0, 180.0) })
   fit = joint.pose(Angles { x: 30.0, y: 82.5, z: 170.0 })
   expect is_near(fit.angles, Angles { x: 10.0, y: 82.5, z: -175.0 })
+}
+
+test "near gimbal lock, an axis that takes a share keeps its whole turns" {
+  joint = gimbal(:xyz, Limits { x: Range(-10.0, 10.0), y: Range(0.0, 85.0) })
+  fit = joint.pose(Angles { x: 30.0, y: 82.5, z: 5.0 }, Angles { z: 720.0 })
+  expect is_near(fit.angles, Angles { x: 10.0, y: 82.5, z: 740.0 })
 }
 
 test "passing a limit by rounding is clamped, but isn't a hit and moves no other axis" {
