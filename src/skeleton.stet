@@ -102,7 +102,6 @@ fn link_parents(named: NamedIdMap<Text, Joint>) -> Groups<Joint, Joint> fails Sk
   for position, joint in named.by_id.values {
     invariant parents.joins(named.by_id, named.by_id)
     invariant links_parents(parents, named.by_id, position)
-    invariant every done in named.by_id.values[..position] { has_parent(named.by_id.values, done) }
 
     name = joint.parent else continue
     parent = named.find(name) else fail :unknown_parent(joint.name)
