@@ -8,6 +8,9 @@
   keep to its limits, so that name map is refused. A mapped joint may rest outside its limits.
 - **Should an unmapped source joint's motion pass to its children?** SPEC.md maps one joint at a
   time, so it doesn't. That motion is left out, and the report names the joint.
+- **May a joint with a limit on only one axis turn both other axes over?** That's how a knee would
+  bend backward with no hit, so it may not. But a shoulder with only a twist limit is then clamped
+  in some poses whose angles are all in range, such as x 40, y 100 and z 100 with x from 0 to 60.
 
 ## Rules that must always hold
 1. No joint is ever posed outside its limits. Clamping an angle gives a value inside the range.

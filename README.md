@@ -62,18 +62,35 @@ frame.
 A clip of 100 joints and 100,000 frames takes about 4 seconds on one core.
 
 ## What's proved
-- Clamping any number to a range gives a value inside that range.
+These hold for every call that returns.
+- Clamping any number to a range gives a value inside that range. An angle that's in range is left
+  alone, and any other goes to the end that it passed.
+- `Skeleton` accepts a list of joints if, and only if, their names differ, their rest angles are
+  within `max_angle`, every parent is in the list and no joint is its own ancestor.
+- `transfer` fails only on a bad name map or frame, and otherwise returns a frame for each frame.
 - Every joint of every frame that `transfer` returns is within its limits.
 - The report lists every target joint. It names the source that the name map gives the joint, or
-  else says that it's at rest, and then the joint has exactly its rest angles in every frame.
-- If the skeletons are identical and a joint is mapped to itself, its angles come back exactly in
-  each frame where they're within its limits.
-- `transfer` fails only on a bad name map or frame, and otherwise returns a frame for each frame.
+  else says that it's at rest, and then the joint has exactly its rest angles in every frame. Its
+  unused sources are the source joints that the name map leaves out.
+- A mapped joint has a hit in a frame if, and only if, the angles that were worked out from its own
+  source pass a limit by more than 0.00001 degrees. The hit holds those angles and just the axes
+  that passed. With no hit, the joint has those angles, but for that much clamping. Working them out
+  is only tested.
+- There are no other hits, none is listed twice, and they're in order of frame and then of joint.
+- If two skeletons were built from the same list of joints, and a joint is mapped to itself, its
+  angles come back exactly, with no hit, in each frame where they're within its limits.
+- `matching_names` pairs each name that both skeletons have with itself, and nothing else.
 - A name that parses as an order prints back the same, and every order's name parses to that order.
 
 ## What's only tested
-The rotation arithmetic is tested on random skeletons against forward kinematics with plain
-matrices. Those tests check that a mapped joint turns as its source does, to within the tolerance,
-unless a hit is reported for that joint and frame, and that a reported hit did change the rotation.
-Also only tested are which pose a clamped joint ends up in, behavior near gimbal lock, that curves
-don't jump by whole turns, the list of unused sources, and the refusal of joints that aren't a tree.
+- **The rotation arithmetic,** on random skeletons against forward kinematics with plain matrices.
+  A mapped joint turns as its source does, to within the tolerance, unless a hit is reported for
+  that joint and frame, and a reported hit did change the rotation.
+- **Which angles spell a rotation,** against a model that tries the other spellings. So it's only
+  tested that a pose which the joint can reach isn't reported as a hit, and that curves don't jump.
+  NOTES.md gives the rules, with an exception for a joint that has a limit on just one axis.
+- **Which pose a joint with a hit ends up in,** beyond its being within the limits. That includes
+  how the outer axes share their overshoot near gimbal lock.
+- That the same joints give back the same angles when they're listed in another order.
+- Which error a bad input gets, and which joint or frame it names.
+- A clip of 100 joints and 100,000 frames, by test/long_clip.stet.
