@@ -45,6 +45,14 @@ test "a spin carries on from one frame to the next" {
   expect is_near(clip.frames[99][0], Angles { y: 990.0 })
 }
 
+test "hips with only a pitch limit can face backward and turn a cartwheel" {
+  hips = lone(:yxz, limits: Limits { x: Range(-60.0, 60.0) })
+  frames = List.filled_by(13, i => List.filled(1, Angles { y: 170.0, z: 30.0 * F64(i) }))
+  clip = transfer(lone(:yzx), hips, [("knee", "knee")], frames)
+  expect clip.report.hits == []
+  for number, frame in frames { expect is_near(clip.frames[number][0], frame[0]) }
+}
+
 test "a clip or a skeleton can be empty" {
   expect transfer(lone(:xyz), lone(:zxy), [("knee", "knee")], []).frames.is_empty()
   expect transfer(rig([]), lone(:zxy), [], [[]]).frames == [[Angles {}]]
