@@ -262,6 +262,65 @@ test "no spelling suits the limits better than the one that's chosen" (seed: Int
   }
 }
 
+// Returns any angle in the range, but hardly ever a round one.
+fn any_angle_in(edit rng: Rng, limit: Range?) -> F64 {
+  range = limit else Range(-240.0, 240.0)
+  range.clamp(range.low + (range.high - range.low) * rng.float())
+}
+
+fn any_pose_in(edit rng: Rng, limits: Limits) -> Angles {
+  Angles {
+    x: any_angle_in(edit rng, limits.x),
+    y: any_angle_in(edit rng, limits.y),
+    z: any_angle_in(edit rng, limits.z),
+  }
+}
+
+fn step_toward(from: Angles, goal: Angles) -> Angles {
+  Angles {
+    x: goal.x.clamp(from.x - 20.0, from.x + 20.0),
+    y: goal.y.clamp(from.y - 20.0, from.y + 20.0),
+    z: goal.z.clamp(from.z - 20.0, from.z + 20.0),
+  }
+}
+
+test "smooth motion within the limits is followed, whichever axes have them" (seed: Int) {
+  var rng = random.new(seed)
+  for _ in 0..10 {
+    order = Order.all[rng.below(6)]
+    limits = Limits { x: any_range(edit rng), y: any_range(edit rng), z: any_range(edit rng) }
+    joint = Gimbal { order, rest: any_pose_in(edit rng, limits), limits }
+    goal = any_pose_in(edit rng, limits)
+
+    // Near gimbal lock, a joint whose outer axes are free can't be told from a knee that wobbles.
+    could_be_knee = [order.first, order.last].all(axis => is_free(limits.about(axis)))
+
+    var pose = joint.rest, previous = joint.rest
+    while pose != goal {
+      pose = step_toward(pose, goal)
+      if could_be_knee and pose.about(order.middle).to_radians().cos().abs() < 0.71 { break }
+
+      fit = joint.pose(pose, previous)
+      expect joint.hit_axes(fit.wanted) == []
+      expect Axis.all.all(axis => fit.angles.about(axis).is_near(pose.about(axis), 1e-6))
+      previous = fit.angles
+    }
+  }
+}
+
+// If this knee were followed around gimbal lock, it would come out on the far side with no hit.
+test "a knee with one limit doesn't get around it by wobbling past gimbal lock" {
+  (most, wobble, step) = (each(30.0, 90.0, 140.0), each(0.5, -5.0, 25.0), each(1, 10, 40))
+  joint = gimbal(:zxy, Limits { x: Range(0.0, most) })
+  var previous = rest
+  for bend in 0..=175 / step {
+    rotation = euler.to_rotation(Angles { x: F64(bend * step), z: wobble }, :xzy)
+    previous = joint.fit(rotation, previous).angles
+  }
+
+  expect previous.x == most
+}
+
 test "over 15 degrees from gimbal lock, each axis is clamped by itself" (seed: Int) {
   var rng = random.new(seed)
   for _ in 0..40 {
