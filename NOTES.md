@@ -8,9 +8,10 @@
   keep to its limits, so that name map is refused. A mapped joint may rest outside its limits.
 - **Should an unmapped source joint's motion pass to its children?** SPEC.md maps one joint at a
   time, so it doesn't. That motion is left out, and the report names the joint.
-- **May a joint with a limit on only one axis turn both other axes over?** That's how a knee would
-  bend backward with no hit, so it may not. But a shoulder with only a twist limit is then clamped
-  in some poses whose angles are all in range, such as x 40, y 100 and z 100 with x from 0 to 60.
+- **May a joint with a limit on only one axis jump to a pose with both other axes turned over?**
+  That's how a knee would bend backward with no hit, so it may only get there smoothly. But a
+  shoulder with only a twist limit is then clamped if a clip starts in such a pose or cuts to one,
+  as with x 40, y 100 and z 100 where x is from 0 to 60. It stays clamped until it leaves them.
 
 ## Rules that must always hold
 1. No joint is ever posed outside its limits. Clamping an angle gives a value inside the range.
@@ -29,9 +30,11 @@
   that pass the limits by amounts within 0.00001 degrees of each other are equals.
 - Passing a limit by 0.00001 degrees or less is rounding. It's clamped, but isn't reported.
 - A joint with a limit on only one axis could get around it by turning both other axes more than 90
-  degrees from rest, so that spelling isn't chosen, and the limit is hit. A range of 360 degrees or
-  more counts as no limit here. In gimbal lock, the first and last axes may still split their
-  turn in any way.
+  degrees from rest. That spelling is only chosen if neither has moved more than 45 degrees since
+  the frame before, and otherwise the limit is hit. A range of 360 degrees or more counts as no
+  limit here. In gimbal lock, the first and last axes may still split their turn in any way.
+- If that one limit is on the middle axis, the other two can't go over within 45 degrees of gimbal
+  lock, where a knee's wobble would swing them. If they're over already, they can stay.
 - Each axis is clamped by itself, except within 15 degrees of gimbal lock. There the first and last
   axes nearly line up, so each takes up some of what's clamped off the other: all of it in the
   lock, three quarters at 7.5 degrees, and none at 15.

@@ -16,6 +16,12 @@ const rounding = 1e-5
 // Within this many degrees of gimbal lock, the outer axes start to share their overshoot.
 const lock_zone = 15.0
 
+// An axis that moves no more than this many degrees between two frames hasn't jumped.
+const max_step = 45.0
+
+// Within this many degrees of gimbal lock, a wobble may be what has turned the outer axes over.
+const swing_zone = 45.0
+
 // What the angles of one joint are measured by.
 pub data Gimbal { order: Order, rest: Angles, limits: Limits }
 
@@ -57,16 +63,28 @@ fn Gimbal.flip(self, angles: Angles) -> Angles {
 }
 
 fn Gimbal.choose(self, a: Angles, b: Angles, previous: Angles) -> Angles {
-  if @evades_limit(a) { return b }
-  if @evades_limit(b) { return a }
+  if @evades_limit(a, previous) { return b }
+  if @evades_limit(b, previous) { return a }
   if @cost(b, previous).is_below(@cost(a, previous)) { b } else { a }
 }
 
 // A joint with a limit on just one axis could get around it by turning the other two over, and a
-// knee would then bend backward with no hit. This is true of such a spelling.
-fn Gimbal.evades_limit(self, angles: Angles) -> Bool {
+// knee would then bend backward with no hit. But hips in a cartwheel can have the very same angles,
+// so they're told apart by whether the joint got there a step at a time.
+fn Gimbal.evades_limit(self, angles: Angles, previous: Angles) -> Bool {
   free = Axis.all.filter(axis => is_free(@limits.about(axis)))
-  free.size == 2 and free.all(axis => is_turned_over(angles.about(axis), @rest.about(axis)))
+  if free.size != 2 or not @are_turned_over(free, angles) { return false }
+
+  jumps =
+    free.any(axis => degrees_apart(angles.about(axis), previous.about(axis)) > max_step + rounding)
+
+  // A knee that wobbles past gimbal lock also swings its outer axes over a step at a time.
+  may_swing = not free.has(@order.middle) and @degrees_from_lock(angles) < swing_zone - rounding
+  jumps or (may_swing and not @are_turned_over(free, previous))
+}
+
+fn Gimbal.are_turned_over(self, axes: [Axis], angles: Angles) -> Bool {
+  axes.all(axis => degrees_apart(angles.about(axis), @rest.about(axis)) > 90.0 + rounding)
 }
 
 // At a middle angle of 90 degrees, either way, the first and last axes line up (gimbal lock).
@@ -169,6 +187,9 @@ fn angle_cost(limit: Range?, angle: F64, previous: F64) -> Cost {
 
 fn nearest_turn(angle: F64, goal: F64) -> F64 { angle + 360.0 * ((goal - angle) / 360.0).round() }
 
+// Measures the short way around the circle.
+fn degrees_apart(a: F64, b: F64) -> F64 { (nearest_turn(a, b) - b).abs() }
+
 // Returns how far an angle is outside its range, or 0 if that's only rounding.
 fn overshoot(limit: Range?, angle: F64) -> F64 {
   claim (result > 0.0) == is_past(limit, angle)
@@ -182,10 +203,6 @@ fn overshoot(limit: Range?, angle: F64) -> F64 {
 fn is_free(limit: Range?) -> Bool {
   range = limit else return true
   range.high - range.low >= 360.0
-}
-
-fn is_turned_over(angle: F64, rest: F64) -> Bool {
-  (nearest_turn(angle, rest) - rest).abs() > 90.0 + rounding
 }
 
 // The axes on which an angle is more than 0.00001 degrees outside its range, in order.

@@ -59,6 +59,23 @@ test "a joint with one limit may turn its other axes up to 90 degrees from rest,
   expect is_near(over.angles, Angles { x: 60.0, y: rest_y - 89.0, z: 89.0 })
 }
 
+test "a joint with one limit may turn both other axes over by up to 45 degrees a frame" {
+  joint = gimbal(:xyz, Limits { x: Range(0.0, 60.0) })
+  pose = Angles { x: 40.0, y: 125.0, z: 125.0 }
+  expect is_near(joint.pose(pose, Angles { y: 80.0, z: 80.0 }).angles, pose)
+  (y, z) = each((79.0, 80.0), (80.0, 79.0))
+  expect joint.hit_axes(joint.pose(pose, Angles { y, z }).wanted) == [:x]
+}
+
+test "a joint with only a middle limit may stay over near gimbal lock, but not go over there" {
+  joint = gimbal(:yxz, Limits { x: Range(-80.0, 80.0) })
+  (upright, over) = (Angles { y: 89.0, z: 89.0 }, Angles { y: 91.0, z: 91.0 })
+  (level, steep) = (Angles { ..over, x: 45.0 }, Angles { ..over, x: 46.0 })
+  expect is_near(joint.pose(level, upright).angles, level)
+  expect is_near(joint.pose(steep, level).angles, steep)
+  expect joint.hit_axes(joint.pose(steep, upright).wanted) == [:x]
+}
+
 test "a joint with two limits may turn its free axis all the way over" {
   limits = Limits { x: Range(0.0, 60.0), y: each(Range(-20.0, 20.0), Range(-179.5, 179.5)) }
   pose = Angles { x: 40.0, y: 10.0, z: each(100.0, -175.0) }
@@ -257,7 +274,7 @@ test "no spelling suits the limits better than the one that's chosen" (seed: Int
     expect matrix(wanted, joint.order).degrees_from(matrix(pose, joint.order)) < 1e-6
 
     plain = Joint { name: "joint", order: joint.order, rest: joint.rest, limits: joint.limits }
-    expect not is_evasion(plain, wanted)
+    expect not is_evasion(plain, wanted, previous)
     expect better_spelling(plain, wanted, previous) == none
   }
 }
@@ -298,11 +315,16 @@ test "smooth motion within the limits is followed, whichever axes have them" (se
     var pose = joint.rest, previous = joint.rest
     while pose != goal {
       pose = step_toward(pose, goal)
-      if could_be_knee and pose.about(order.middle).to_radians().cos().abs() < 0.71 { break }
+      from_lock = pose.about(order.middle).to_radians().cos().abs()
+      if could_be_knee and from_lock < 0.71 { break }
 
       fit = joint.pose(pose, previous)
       expect joint.hit_axes(fit.wanted) == []
-      expect Axis.all.all(axis => fit.angles.about(axis).is_near(pose.about(axis), 1e-6))
+      expect matrix(fit.angles, order).degrees_from(matrix(pose, order)) < 1e-4
+
+      // Only in gimbal lock may the outer axes split their turn in another way.
+      expect from_lock < 1e-6
+        or Axis.all.all(axis => fit.angles.about(axis).is_near(pose.about(axis), 1e-6))
       previous = fit.angles
     }
   }

@@ -10,7 +10,7 @@ const noise = 1e-7
 
 // Returns a spelling of the same rotation that the joint should have taken in place of `chosen`.
 pub fn better_spelling(joint: Joint, chosen: Angles, previous: Angles) -> Angles? {
-  for rival in rivals(joint, chosen) {
+  for rival in rivals(joint, chosen, previous) {
     wound = Angles {
       x: best_winding(joint.limits.x, rival.x, previous.x),
       y: best_winding(joint.limits.y, rival.y, previous.y),
@@ -26,18 +26,26 @@ pub fn better_spelling(joint: Joint, chosen: Angles, previous: Angles) -> Angles
 }
 
 // True if the joint has a limit on just one axis, and these angles get around it.
-pub fn is_evasion(joint: Joint, angles: Angles) -> Bool {
-  var limited = 0, turned_over = 0
-  for axis in Axis.all {
-    if joint.limits.about(axis) is some(range) and range.high - range.low < 360.0 {
-      limited += 1
-    } else if (angles.about(axis) - joint.rest.about(axis)).to_radians().cos() < -1e-6 {
-      turned_over += 1
-    }
+pub fn is_evasion(joint: Joint, angles: Angles, previous: Angles) -> Bool {
+  [limited] = Axis.all.filter(axis => is_limited(joint.limits.about(axis))) else return false
+  free = Axis.all.filter(axis => axis != limited)
+  if is_locked(joint, angles) or not free.all(axis => is_turned_over(joint, axis, angles)) {
+    return false
   }
 
-  limited == 1 and turned_over == 2 and not is_locked(joint, angles)
+  is_smooth = free.all(axis => cos(angles.about(axis) - previous.about(axis)) > cos(45.0) - 1e-6)
+  was_over = free.all(axis => is_turned_over(joint, axis, previous))
+  is_near_lock = cos(angles.about(joint.order.middle)).abs() < cos(45.0) - 1e-6
+  not is_smooth or (limited == joint.order.middle and is_near_lock and not was_over)
 }
+
+fn is_limited(limit: Range?) -> Bool { limit is some(range) and range.high - range.low < 360.0 }
+
+fn is_turned_over(joint: Joint, axis: Axis, angles: Angles) -> Bool {
+  cos(angles.about(axis) - joint.rest.about(axis)) < -1e-6
+}
+
+fn cos(degrees: F64) -> F64 { degrees.to_radians().cos() }
 
 pub fn outside(limit: Range?, angle: F64) -> F64 {
   range = limit else return 0.0
@@ -45,18 +53,18 @@ pub fn outside(limit: Range?, angle: F64) -> F64 {
 }
 
 fn is_locked(joint: Joint, angles: Angles) -> Bool {
-  angles.about(joint.order.middle).to_radians().cos().abs() < 1e-7
+  cos(angles.about(joint.order.middle)).abs() < 1e-7
 }
 
 // Returns the spellings that the joint may use, leaving out whole turns. In gimbal lock there's no
 // end to them, so this lists one for each 5 degrees.
-fn rivals(joint: Joint, angles: Angles) -> List<Angles> {
+fn rivals(joint: Joint, angles: Angles, previous: Angles) -> List<Angles> {
   order = joint.order
   (first, middle, last) =
     (angles.about(order.first), angles.about(order.middle), angles.about(order.last))
   if not is_locked(joint, angles) {
     both: List<Angles> = [angles, order.angles(first + 180.0, 180.0 - middle, last + 180.0)]
-    return both.filter(spelling => not is_evasion(joint, spelling))
+    return both.filter(spelling => not is_evasion(joint, spelling, previous))
   }
 
   opposed = order.angles(first + 90.0, middle, last - 90.0)
