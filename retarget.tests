@@ -53,6 +53,14 @@ test "hips with only a pitch limit can face backward and turn a cartwheel" {
   for number, frame in frames { expect is_near(clip.frames[number][0], frame[0]) }
 }
 
+test "a knee that rests turned on its middle axis doesn't bend backward" {
+  rest = Angles { y: 60.0 }
+  knee = lone(:xyz, rest, Limits { x: Range(0.0, 150.0) })
+  clip = transfer(lone(:zxy), knee, [("knee", "knee")], [[Angles { x: -40.0 }]])
+  expect is_near(clip.frames[0][0], rest)
+  expect clip.report.hits.map(hit => "{hit.axes}") == ["[x]"]
+}
+
 test "a clip or a skeleton can be empty" {
   expect transfer(lone(:xyz), lone(:zxy), [("knee", "knee")], []).frames.is_empty()
   expect transfer(rig([]), lone(:zxy), [], [[]]).frames == [[Angles {}]]
