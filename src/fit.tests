@@ -330,6 +330,33 @@ test "smooth motion within the limits is followed, whichever axes have them" (se
   }
 }
 
+test "a hinge with one limit stops at it, however it rests" (seed: Int) {
+  var rng = random.new(seed)
+  for _ in 0..40 {
+    (order, axis) = (Order.all[rng.below(6)], Axis.all[rng.below(3)])
+    resting = any_angles(edit rng)
+
+    // Near gimbal lock, a free outer axis lines up with the hinge, and is meant to take over.
+    if axis != order.middle and resting.about(order.middle).to_radians().cos().abs() < 0.26 {
+      continue
+    }
+
+    at_rest = resting.about(axis)
+    range = Range(at_rest - 100.0 * rng.float(), at_rest + 100.0 * rng.float())
+    limit_on = Axis.all.map(other => if other == axis { some(range) } else { none })
+    limits = Limits { x: limit_on[0], y: limit_on[1], z: limit_on[2] }
+    joint = Gimbal { order, rest: resting, limits }
+
+    past = 1.0 + 78.0 * rng.float()
+    bend = if rng.below(2) == 0 { range.low - past } else { range.high + past }
+    turns = Axis.all.map(other => if other == axis { bend } else { resting.about(other) })
+    pose = Angles { x: turns[0], y: turns[1], z: turns[2] }
+    fit = joint.pose(pose, resting)
+    expect joint.hit_axes(fit.wanted) == [axis]
+    expect matrix(fit.angles, order).degrees_from(matrix(limits.clamp(pose), order)) < 1e-4
+  }
+}
+
 // If this knee were followed around gimbal lock, it would come out on the far side with no hit.
 test "a knee with one limit doesn't get around it by wobbling past gimbal lock" {
   (most, wobble, step) = (each(30.0, 90.0, 140.0), each(0.5, -5.0, 25.0), each(1, 10, 40))
