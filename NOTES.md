@@ -29,12 +29,15 @@
   and among equals, the nearest to the frame before (or to the rest pose, in the first frame). Two
   that pass the limits by amounts within 0.00001 degrees of each other are equals.
 - Passing a limit by 0.00001 degrees or less is rounding. It's clamped, but isn't reported.
-- A joint with a limit on only one axis could get around it by turning both other axes more than 90
-  degrees from rest. That spelling is only chosen if neither has moved more than 45 degrees since
-  the frame before, and otherwise the limit is hit. A range of 360 degrees or more counts as no
-  limit here. In gimbal lock, the first and last axes may still split their turn in any way.
+- A joint with a limit on only one axis could get around it by turning both other axes over: an
+  outer axis more than 90 degrees from rest, or the middle one to the far side of gimbal lock. That
+  spelling is only chosen if neither has moved more than 45 degrees since the frame before, and
+  otherwise the limit is hit. A range of 360 degrees or more counts as no limit here. In gimbal
+  lock, the first and last axes may still split their turn in any way.
 - If that one limit is on the middle axis, the other two can't go over within 45 degrees of gimbal
   lock, where a knee's wobble would swing them. If they're over already, they can stay.
+- If it's on an outer axis and the joint rests in gimbal lock, the limit stops no motion, since the
+  other outer axis turns about the same line. Limit both.
 - Each axis is clamped by itself, except within 15 degrees of gimbal lock. There the first and last
   axes nearly line up, so each takes up some of what's clamped off the other: all of it in the
   lock, three quarters at 7.5 degrees, and none at 15.

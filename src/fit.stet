@@ -83,8 +83,14 @@ fn Gimbal.evades_limit(self, angles: Angles, previous: Angles) -> Bool {
   jumps or (may_swing and not @are_turned_over(free, previous))
 }
 
+// True if the other spelling would leave each of these axes nearer to rest.
 fn Gimbal.are_turned_over(self, axes: [Axis], angles: Angles) -> Bool {
-  axes.all(axis => degrees_apart(angles.about(axis), @rest.about(axis)) > 90.0 + rounding)
+  flipped = @flip(angles)
+  axes.all(axis => {
+    rest = @rest.about(axis)
+    gain = degrees_apart(angles.about(axis), rest) - degrees_apart(flipped.about(axis), rest)
+    gain > 2.0 * rounding
+  })
 }
 
 // At a middle angle of 90 degrees, either way, the first and last axes line up (gimbal lock).

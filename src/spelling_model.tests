@@ -42,7 +42,9 @@ pub fn is_evasion(joint: Joint, angles: Angles, previous: Angles) -> Bool {
 fn is_limited(limit: Range?) -> Bool { limit is some(range) and range.high - range.low < 360.0 }
 
 fn is_turned_over(joint: Joint, axis: Axis, angles: Angles) -> Bool {
-  cos(angles.about(axis) - joint.rest.about(axis)) < -1e-6
+  (angle, rest) = (angles.about(axis), joint.rest.about(axis))
+  if axis != joint.order.middle { return cos(angle - rest) < -1e-6 }
+  (cos(angle) < -1e-7 and cos(rest) > 1e-7) or (cos(angle) > 1e-7 and cos(rest) < -1e-7)
 }
 
 fn cos(degrees: F64) -> F64 { degrees.to_radians().cos() }
