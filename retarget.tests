@@ -145,6 +145,21 @@ test "identical skeletons still keep to their limits" {
   expect clip.report.hits.map(hit => hit.frame) == [0]
 }
 
+test "between identical skeletons, a free axis doesn't jump as another leaves its limit" {
+  knee = lone(:zxy, limits: Limits { x: Range(0.0, 150.0) })
+  frames: List<Frame> = [[Angles { x: -1.0, y: 200.0 }], [Angles { x: 1.0, y: 200.0 }]]
+  clip = transfer(knee, knee, matching_names(knee, knee), frames)
+  expect clip.frames == [[Angles { y: 200.0 }], [Angles { x: 1.0, y: 200.0 }]]
+}
+
+test "between identical skeletons, a pose that passes a limit by rounding comes back" {
+  shoulder = lone(:xyz, limits: Limits { x: Range(0.0, 60.0) })
+  pose = Angles { x: 60.000001, y: 100.0, z: 100.0 }
+  clip = transfer(shoulder, shoulder, matching_names(shoulder, shoulder), [[pose]])
+  expect clip.report.hits == []
+  expect clip.frames == [[Angles { ..pose, x: 60.0 }]]
+}
+
 test "joints that look alike are still converted if their parents rest differently" {
   target = Skeleton([
     Joint { name: "thigh", order: :xyz, rest: Angles { z: 180.0 } },
