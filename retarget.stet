@@ -140,6 +140,18 @@ pub fn transfer(source: Skeleton, target: Skeleton, names: [(Text, Text)], frame
     }
   }
 
+  // Angles that pass the limits by no more than rounding come back too, but for that rounding.
+  claim if succeeds and identical(source.joints(), target.joints()) {
+    every number, frame in frames {
+      every at, joint in target.joints() {
+        if names.has((joint.name, joint.name))
+            and fit.passed_axes(joint.limits, frame[at]).is_empty() {
+          is_reported(result.report.hits, number, joint, frame[at], result.frames[number][at])
+        }
+      }
+    }
+  }
+
   sources = name_map.resolve(source, target, names)
   mappings =
     List.filled_by(sources.size, to => sources[to].map(from => Mapping(source, from, target, to)))

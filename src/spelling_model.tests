@@ -11,18 +11,21 @@ const noise = 1e-7
 // Returns a spelling of the same rotation that the joint should have taken in place of `chosen`.
 pub fn better_spelling(joint: Joint, chosen: Angles, previous: Angles) -> Angles? {
   for rival in rivals(joint, chosen, previous) {
-    wound = Angles {
-      x: best_winding(joint.limits.x, rival.x, previous.x),
-      y: best_winding(joint.limits.y, rival.y, previous.y),
-      z: best_winding(joint.limits.z, rival.z, previous.z),
-    }
-
+    wound = best_windings(joint.limits, rival, previous)
     gain = total_outside(joint.limits, chosen) - total_outside(joint.limits, wound)
     is_nearer = distance(wound, previous) < distance(chosen, previous) - 1e-4
     if gain > 1e-4 or (gain > -noise and is_nearer) { return wound }
   }
 
   none
+}
+
+// True if some other spelling of these angles passes the limits by less than they do.
+pub fn has_spelling_further_in(joint: Joint, angles: Angles) -> Bool {
+  [angles, other_spelling(joint, angles)].any(spelling => {
+    wound = best_windings(joint.limits, spelling, angles)
+    total_outside(joint.limits, wound) < total_outside(joint.limits, angles) - 1e-5
+  })
 }
 
 // True if the joint has a limit on just one axis, and these angles get around it.
@@ -58,6 +61,13 @@ fn is_locked(joint: Joint, angles: Angles) -> Bool {
   cos(angles.about(joint.order.middle)).abs() < 1e-7
 }
 
+pub fn other_spelling(joint: Joint, angles: Angles) -> Angles {
+  order = joint.order
+  (first, middle, last) =
+    (angles.about(order.first), angles.about(order.middle), angles.about(order.last))
+  order.angles(first + 180.0, 180.0 - middle, last + 180.0)
+}
+
 // Returns the spellings that the joint may use, leaving out whole turns. In gimbal lock there's no
 // end to them, so this lists one for each 5 degrees.
 fn rivals(joint: Joint, angles: Angles, previous: Angles) -> List<Angles> {
@@ -65,13 +75,21 @@ fn rivals(joint: Joint, angles: Angles, previous: Angles) -> List<Angles> {
   (first, middle, last) =
     (angles.about(order.first), angles.about(order.middle), angles.about(order.last))
   if not is_locked(joint, angles) {
-    both: List<Angles> = [angles, order.angles(first + 180.0, 180.0 - middle, last + 180.0)]
+    both: List<Angles> = [angles, other_spelling(joint, angles)]
     return both.filter(spelling => not is_evasion(joint, spelling, previous))
   }
 
   opposed = order.angles(first + 90.0, middle, last - 90.0)
   sign = if matrix(opposed, order).degrees_from(matrix(angles, order)) < 1.0 { -5.0 } else { 5.0 }
   List.filled_by(72, i => order.angles(first + 5.0 * F64(i), middle, last + sign * F64(i)))
+}
+
+fn best_windings(limits: Limits, angles: Angles, previous: Angles) -> Angles {
+  Angles {
+    x: best_winding(limits.x, angles.x, previous.x),
+    y: best_winding(limits.y, angles.y, previous.y),
+    z: best_winding(limits.z, angles.z, previous.z),
+  }
 }
 
 // Tries three whole turns either way.

@@ -1,8 +1,8 @@
 // Tries the package on random skeletons, against forward kinematics with plain matrices.
 import random { Rng }
-import retarget { Angles, Frame, Joint, Limits, Order, Range, Skeleton, tolerance, transfer }
+import retarget { Angles, Axis, Frame, Joint, Limits, Order, Range, Skeleton, tolerance, transfer }
 import ../src/model { Matrix, identity, matrix }
-import ../src/spelling_model { better_spelling }
+import ../src/spelling_model { better_spelling, has_spelling_further_in }
 
 // Half of these are multiples of 45 degrees, so that gimbal lock and the ends of ranges come up.
 fn any_angle(edit rng: Rng) -> F64 {
@@ -168,6 +168,34 @@ test "two skeletons of the same joints, in any order, give back the very same an
   for number, frame in frames {
     for at, joint in to {
       expect clip.frames[number][at] == frame[joint.name.to_int() else panic("it's a position")]
+    }
+  }
+}
+
+test "between the same joints, angles near a limit are only clamped, not respelled" (seed: Int) {
+  var rng = random.new(seed)
+  joints = any_joints(edit rng, has_limits: true)
+  frames = any_frames(edit rng, joints.size).map(frame => {
+    List.filled_by(joints.size, at => {
+      Angles { x, y, z } = joints[at].limits.clamp(frame[at])
+      nudge = [1e-6, -1e-6, 0.5, -0.5][rng.below(4)]
+      Angles { x: x + nudge, y: y - nudge, z: z + nudge }
+    })
+  })
+
+  rig = Skeleton(joints)
+  clip = transfer(rig, rig, retarget.matching_names(rig, rig), frames)
+  for number, frame in frames {
+    for at, joint in joints {
+      (given, angles) = (frame[at], clip.frames[number][at])
+      plain = joint.limits.clamp(given)
+      asked = matrix(given, joint.order)
+      error = matrix(angles, joint.order).degrees_from(asked)
+      expect error < matrix(plain, joint.order).degrees_from(asked) + tolerance
+
+      // Near gimbal lock, the outer axes may each take up the other's half degree.
+      is_kept = Axis.all.all(axis => angles.about(axis).is_near(plain.about(axis), 1.0 + tolerance))
+      expect is_kept or has_spelling_further_in(joint, given)
     }
   }
 }
