@@ -42,6 +42,7 @@
   axes nearly line up, so each takes up some of what's clamped off the other: all of it in the
   lock, three quarters at 7.5 degrees, and none at 15.
 - If two joints have the same order and rest rotation, from their parents and from the world, angles
-  that are within the limits are copied exactly as they were written.
+  that are within the limits are copied exactly as they were written. Others are clamped as they
+  were written, unless another spelling passes the limits less.
 - Orders that repeat an axis, such as ZXZ, aren't accepted, since limits and angles are per axis.
 - A name map may repeat a pair, but may not give one target joint two sources.

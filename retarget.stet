@@ -244,14 +244,13 @@ fn pose_frame(
 
     mapping = mappings[to] else continue
     given = frame[mapping.from]
-    if mapping.is_direct and joint.limits.allows(given) {
-      // Nothing has to change, so the animator's own numbers are kept.
-      pose[to] = given
-      continue
+    gimbal = Gimbal { order: joint.order, rest: joint.rest, limits: joint.limits }
+    Fit { angles, wanted } = if mapping.is_direct {
+      gimbal.fit_written(given, previous[to])
+    } else {
+      gimbal.fit(mapping.rotation(given), previous[to])
     }
 
-    gimbal = Gimbal { order: joint.order, rest: joint.rest, limits: joint.limits }
-    Fit { angles, wanted } = gimbal.fit(mapping.rotation(given), previous[to])
     pose[to] = angles
     axes = gimbal.hit_axes(wanted)
     if not axes.is_empty() {
@@ -332,8 +331,8 @@ spec fn is_posed(joint: Joint, maybe_mapping: Mapping?, frame: [Angles], angles:
 
 // What a joint's angles would be if they weren't clamped. This arithmetic is only tested.
 spec fn wanted_angles(joint: Joint, mapping: Mapping, given: Angles, previous: Angles) -> Angles {
-  if mapping.is_direct and joint.limits.allows(given) { return given }
   gimbal = Gimbal { order: joint.order, rest: joint.rest, limits: joint.limits }
+  if mapping.is_direct { return gimbal.fit_written(given, previous).wanted }
   gimbal.fit(mapping.rotation(given), previous).wanted
 }
 

@@ -160,6 +160,20 @@ test "between identical skeletons, a pose that passes a limit by rounding comes 
   expect clip.frames == [[Angles { ..pose, x: 60.0 }]]
 }
 
+test "between identical skeletons, a bend that's written turned over is respelled to fit" {
+  knee = lone(:zxy, limits: Limits { x: Range(0.0, 150.0), z: Range(-5.0, 5.0) })
+  frames: List<Frame> = [
+    [Angles { x: 80.0, y: 720.0 }],
+    [Angles { x: 90.0, y: 680.0, z: 40.0 }],
+    [Angles { x: 80.0, y: each(180.0, -180.0), z: 180.0 }],
+  ]
+
+  clip = transfer(knee, knee, matching_names(knee, knee), frames)
+  expect clip.report.hits == []
+  expect is_near(clip.frames[1][0], Angles { x: 90.0, y: 715.0, z: 5.0 })
+  expect is_near(clip.frames[2][0], Angles { x: 100.0, y: 720.0 })
+}
+
 test "joints that look alike are still converted if their parents rest differently" {
   target = Skeleton([
     Joint { name: "thigh", order: :xyz, rest: Angles { z: 180.0 } },

@@ -43,7 +43,36 @@ pub fn Gimbal.fit(self, rotation: Rotation, previous: Angles) -> Fit {
     @choose(@wind(plain, previous), @wind(@flip(plain), previous), previous)
   }
 
-  Fit { angles: @limits.clamp(@share_overshoot(wanted)), wanted }
+  Fit { angles: @clamp(wanted), wanted }
+}
+
+// Fits angles that are already written for this joint. The animator's own numbers are kept, unless
+// another spelling suits the limits better, so that curves don't jump as a limit is reached.
+pub fn Gimbal.fit_written(self, given: Angles, previous: Angles) -> Fit {
+  claim @limits.allows(result.angles)
+  claim if passed_axes(@limits, result.wanted).is_empty() {
+    is_trimmed(@limits, result.wanted, result.angles)
+  }
+
+  claim if passed_axes(@limits, given).is_empty() { identical(result.wanted, given) }
+
+  wanted = if @hit_axes(given).is_empty() { given } else { @respell(given, previous) }
+  Fit { angles: @clamp(wanted), wanted }
+}
+
+fn Gimbal.respell(self, given: Angles, previous: Angles) -> Angles {
+  if @degrees_from_lock(given) <= rounding { return @spell_locked(given, given) }
+
+  (kept, other) = (@wind(given, given), @wind(@flip(given), previous))
+  gain = @cost(kept, previous).outside - @cost(other, previous).outside
+  if gain > rounding and not @evades_limit(other, previous) { other } else { kept }
+}
+
+fn Gimbal.clamp(self, wanted: Angles) -> Angles {
+  claim @limits.allows(result)
+  claim if passed_axes(@limits, wanted).is_empty() { is_trimmed(@limits, wanted, result) }
+
+  @limits.clamp(@share_overshoot(wanted))
 }
 
 // Returns the axes on which these angles hit a limit.

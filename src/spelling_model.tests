@@ -105,7 +105,7 @@ fn best_winding(limit: Range?, angle: F64, previous: F64) -> F64 {
   best
 }
 
-fn total_outside(limits: Limits, angles: Angles) -> F64 {
+pub fn total_outside(limits: Limits, angles: Angles) -> F64 {
   outside(limits.x, angles.x) + outside(limits.y, angles.y) + outside(limits.z, angles.z)
 }
 

@@ -2,7 +2,7 @@
 import random { Rng }
 import retarget { Angles, Axis, Frame, Joint, Limits, Order, Range, Skeleton, tolerance, transfer }
 import ../src/model { Matrix, identity, matrix }
-import ../src/spelling_model { better_spelling, has_spelling_further_in }
+import ../src/spelling_model { better_spelling, has_spelling_further_in, total_outside }
 
 // Half of these are multiples of 45 degrees, so that gimbal lock and the ends of ranges come up.
 fn any_angle(edit rng: Rng) -> F64 {
@@ -191,11 +191,21 @@ test "between the same joints, angles near a limit are only clamped, not respell
       plain = joint.limits.clamp(given)
       asked = matrix(given, joint.order)
       error = matrix(angles, joint.order).degrees_from(asked)
+      if has_spelling_further_in(joint, given) {
+        expect error < total_outside(joint.limits, given) + tolerance
+        continue
+      }
+
       expect error < matrix(plain, joint.order).degrees_from(asked) + tolerance
 
-      // Near gimbal lock, the outer axes may each take up the other's half degree.
-      is_kept = Axis.all.all(axis => angles.about(axis).is_near(plain.about(axis), 1.0 + tolerance))
-      expect is_kept or has_spelling_further_in(joint, given)
+      // Near gimbal lock, each outer axis may take up the other's half degree. If its range is
+      // about a full turn or more, that can carry it around to the other end.
+      is_near_lock = given.about(joint.order.middle).to_radians().cos().abs() < 0.26
+      for axis in Axis.all {
+        moved = (angles.about(axis) - plain.about(axis)).abs()
+        is_wide = joint.limits.about(axis) is some(range) and range.high - range.low > 358.0
+        expect moved < 1.0 + tolerance or (is_near_lock and is_wide and moved.is_near(360.0, 2.0))
+      }
     }
   }
 }
