@@ -61,6 +61,15 @@ test "a knee that rests turned on its middle axis doesn't bend backward" {
   expect clip.report.hits.map(hit => "{hit.axes}") == ["[x]"]
 }
 
+test "a pose that's a hair from one that the joint can reach stays close to it" {
+  limits = Limits { x: Range(0.0, 90.0), y: Range(-90.0, 120.0), z: Range(-150.0, 45.0) }
+  pose = Angles { x: 90.0, y: -89.99, z: 134.0 }
+  expect matrix(pose, :xyz).degrees_from(matrix(Angles { y: -90.0, z: 44.0 }, :xyz)) < 0.02
+
+  written = carry(lone(:xyz), lone(:xyz, limits: limits), pose)
+  expect matrix(written, :xyz).degrees_from(matrix(pose, :xyz)) < 0.1
+}
+
 test "a clip or a skeleton can be empty" {
   expect transfer(lone(:xyz), lone(:zxy), [("knee", "knee")], []).frames.is_empty()
   expect transfer(rig([]), lone(:zxy), [], [[]]).frames == [[Angles {}]]
