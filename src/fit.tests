@@ -399,3 +399,24 @@ test "near gimbal lock, sharing is never further from the pose than plain clampi
     expect error < matrix(plain, order).degrees_from(matrix(pose, order)) + 1e-4
   }
 }
+
+test "no joint twitches when a pose that it can hold in gimbal lock wobbles" (seed: Int) {
+  var rng = random.new(seed)
+  for _ in 0..40 {
+    var joint = any_gimbal(edit rng)
+    order = joint.order
+    lock = 180.0 * F64(rng.below(2)) - 90.0
+    reach = Range(lock - 60.0 * F64(rng.below(3)), lock + 60.0 * F64(rng.below(3)))
+    match order.middle {
+      :x => joint.limits.x = reach
+      :y => joint.limits.y = reach
+      :z => joint.limits.z = reach
+    }
+
+    held = joint.limits.clamp(order.angles(any_angle(edit rng), lock, any_angle(edit rng)))
+    wobble = Angles { x: rng.float() - 0.5, y: rng.float() - 0.5, z: rng.float() - 0.5 }
+    fit = joint.fit(euler.to_rotation(held, order).times(euler.to_rotation(wobble, order)), held)
+    asked = matrix(held, order).times(matrix(wobble, order))
+    expect matrix(fit.angles, order).degrees_from(asked) < 5.0
+  }
+}
