@@ -41,6 +41,8 @@
 - Each axis is clamped by itself, except within 15 degrees of gimbal lock. There the first and last
   axes nearly line up, so each takes up some of what's clamped off the other: all of it in the
   lock, three quarters at 7.5 degrees, and none at 15.
+- If clamping leaves a joint 5 degrees or more from the wanted rotation, and clamping the other
+  spelling leaves it less than half as far, it takes that pose. The hit is reported just the same.
 - If two joints have the same order and rest rotation, from their parents and from the world, angles
   that are within the limits are copied exactly as they were written. Others are clamped as they
   were written, unless another spelling passes the limits less.

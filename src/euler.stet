@@ -78,6 +78,12 @@ pub fn from_rotation(rotation: Rotation, order: Order) -> Angles {
   order.angles(first.to_degrees(), middle.to_degrees(), last.to_degrees())
 }
 
+// Returns the size of the shortest turn from one pose to the other.
+pub fn degrees_between(a: Angles, b: Angles, order: Order) -> F64 {
+  turn = to_rotation(a, order).inverse().times(to_rotation(b, order))
+  turn.to_rotation_vector().length().to_degrees()
+}
+
 table space_order(order: Order) -> space.EulerOrder {
   :xyz => :xyz
   :xzy => :xzy

@@ -27,3 +27,9 @@ test "a conversion stays accurate on the way into gimbal lock" {
   written = from_rotation(to_rotation(angles, order), order)
   expect matrix(written, order).degrees_from(matrix(angles, order)) < 1e-9
 }
+
+test "the degrees between two poses are those between their matrices" (x: i16, y: i16, z: i16) {
+  order = each(Order.all)
+  (a, b) = (Angles { x: F64(x), y: F64(y), z: 30.0 }, Angles { y: F64(x), z: F64(z) })
+  expect degrees_between(a, b, order).is_near(matrix(a, order).degrees_from(matrix(b, order)), 1e-4)
+}

@@ -16,6 +16,9 @@ const rounding = 1e-5
 // Within this many degrees of gimbal lock, the outer axes start to share their overshoot.
 const lock_zone = 15.0
 
+// A clamped pose that's under this many degrees from the wanted one isn't worth respelling.
+const small_miss = 5.0
+
 // An axis that moves no more than this many degrees between two frames hasn't jumped.
 const max_step = 45.0
 
@@ -43,7 +46,7 @@ pub fn Gimbal.fit(self, rotation: Rotation, previous: Angles) -> Fit {
     @choose(@wind(plain, previous), @wind(@flip(plain), previous), previous)
   }
 
-  Fit { angles: @clamp(wanted), wanted }
+  Fit { angles: @clamp(wanted, previous), wanted }
 }
 
 // Fits angles that are already written for this joint. The animator's own numbers are kept, unless
@@ -57,7 +60,7 @@ pub fn Gimbal.fit_written(self, given: Angles, previous: Angles) -> Fit {
   claim if passed_axes(@limits, given).is_empty() { identical(result.wanted, given) }
 
   wanted = if @hit_axes(given).is_empty() { given } else { @respell(given, previous) }
-  Fit { angles: @clamp(wanted), wanted }
+  Fit { angles: @clamp(wanted, previous), wanted }
 }
 
 fn Gimbal.respell(self, given: Angles, previous: Angles) -> Angles {
@@ -68,11 +71,23 @@ fn Gimbal.respell(self, given: Angles, previous: Angles) -> Angles {
   if gain > rounding and not @evades_limit(other, previous) { other } else { kept }
 }
 
-fn Gimbal.clamp(self, wanted: Angles) -> Angles {
+// Overshoots can cancel or add up, so the spelling that passes the limits least may not be the one
+// that's nearer once it's clamped. Changing spelling makes curves jump, so it has to gain a lot.
+fn Gimbal.clamp(self, wanted: Angles, previous: Angles) -> Angles {
   claim @limits.allows(result)
   claim if passed_axes(@limits, wanted).is_empty() { is_trimmed(@limits, wanted, result) }
 
-  @limits.clamp(@share_overshoot(wanted))
+  angles = @limits.clamp(@share_overshoot(wanted))
+  if @hit_axes(wanted).is_empty() { return angles }
+
+  miss = euler.degrees_between(angles, wanted, @order)
+  if miss < small_miss { return angles }
+
+  other = @wind(@flip(wanted), previous)
+  if @evades_limit(other, previous) { return angles }
+
+  rival = @limits.clamp(@share_overshoot(other))
+  if euler.degrees_between(rival, wanted, @order) < miss / 2.0 { rival } else { angles }
 }
 
 // Returns the axes on which these angles hit a limit.

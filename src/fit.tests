@@ -1,7 +1,7 @@
 import random { Rng }
 import ./model { is_near, matrix }
 import ./skeleton { Joint }
-import ./spelling_model { better_spelling, is_evasion }
+import ./spelling_model { best_windings, better_spelling, is_evasion, other_spelling }
 
 const rest = Angles {}
 
@@ -210,6 +210,20 @@ test "near gimbal lock, overshoots that cancel leave both axes at their limits" 
   expect is_near(fit.angles, Angles { x: 10.0, y: 78.0, z: -30.0 })
 }
 
+test "a clamped joint changes its spelling for one that ends far nearer, if it's 5 degrees off" {
+  joint =
+    gimbal(:xyz, Limits { x: Range(-45.0, 150.0), y: Range(-20.0, 90.0), z: Range(-5.0, 5.0) })
+  fit = joint.pose(Angles { x: 64.0, y: 74.0, z: -125.0 })
+  expect is_near(fit.wanted, Angles { x: 64.0, y: 74.0, z: -125.0 })
+  expect is_near(fit.angles, Angles { x: -45.0, y: 90.0, z: 5.0 })
+
+  // The other spelling passes both outer limits by 10 degrees, in ways that nearly cancel.
+  reach = Range(-100.0, 100.0)
+  arm = gimbal(:xyz, Limits { x: reach, y: Range(-90.0, 90.0), z: reach })
+  expect arm.pose(Angles { x: 70.0, y: 94.9, z: -70.0 }).angles.y == 90.0
+  expect arm.pose(Angles { x: 70.0, y: 95.1, z: -70.0 }).angles.y.is_near(84.9, 1e-9)
+}
+
 test "near gimbal lock, an axis that passes the end of a full turn has nothing to give back" {
   joint = gimbal(:xyz, Limits { x: Range(-10.0, 10.0), z: Range(-180.0, 180.0) })
   fit = joint.pose(Angles { x: 30.0, y: 82.5, z: 170.0 })
@@ -266,6 +280,20 @@ fn any_gimbal(edit rng: Rng) -> Gimbal {
   Gimbal { order: Order.all[rng.below(6)], rest: any_angles(edit rng), limits }
 }
 
+fn Gimbal.model(self) -> Joint {
+  Joint { name: "joint", order: @order, rest: @rest, limits: @limits }
+}
+
+// Clamps each axis of the other spelling by itself. The answers differ only where two windings tie,
+// even in their distance from `previous`, and then any of them is right.
+fn Gimbal.clamp_other(self, wanted: Angles, previous: Angles) -> List<Angles> {
+  List.filled_by(8, i => {
+    lean = [i % 2, i / 2 % 2, i / 4].map(side => 1e-6 * (F64(side) - 0.5))
+    leaning = Angles { x: previous.x + lean[0], y: previous.y + lean[1], z: previous.z + lean[2] }
+    @limits.clamp(best_windings(@limits, other_spelling(@model(), wanted), leaning))
+  })
+}
+
 test "no spelling suits the limits better than the one that's chosen" (seed: Int) {
   var rng = random.new(seed)
   for _ in 0..40 {
@@ -273,9 +301,8 @@ test "no spelling suits the limits better than the one that's chosen" (seed: Int
     wanted = joint.pose(pose, previous).wanted
     expect matrix(wanted, joint.order).degrees_from(matrix(pose, joint.order)) < 1e-6
 
-    plain = Joint { name: "joint", order: joint.order, rest: joint.rest, limits: joint.limits }
-    expect not is_evasion(plain, wanted, previous)
-    expect better_spelling(plain, wanted, previous) == none
+    expect not is_evasion(joint.model(), wanted, previous)
+    expect better_spelling(joint.model(), wanted, previous) == none
   }
 }
 
@@ -376,8 +403,20 @@ test "over 15 degrees from gimbal lock, each axis is clamped by itself" (seed: I
     joint = any_gimbal(edit rng)
     middle = 180.0 * F64(rng.below(2)) + 149.98 * rng.float() - 74.99
     pose = joint.order.angles(any_angle(edit rng), middle, any_angle(edit rng))
-    fit = joint.pose(pose, any_angles(edit rng))
-    expect fit.angles == joint.limits.clamp(fit.wanted)
+    previous = any_angles(edit rng)
+    fit = joint.pose(pose, previous)
+    (plain, others) = (joint.limits.clamp(fit.wanted), joint.clamp_other(fit.wanted, previous))
+    asked = matrix(pose, joint.order)
+    miss = matrix(plain, joint.order).degrees_from(asked)
+    is_barred = is_evasion(joint.model(), other_spelling(joint.model(), fit.wanted), previous)
+    if fit.angles == plain {
+      gains_little =
+        others.any(other => matrix(other, joint.order).degrees_from(asked) > miss / 2.0 - 1e-4)
+      expect is_barred or miss < 5.0001 or gains_little
+    } else {
+      expect not is_barred and miss > 4.9999 and others.any(other => is_near(fit.angles, other))
+      expect matrix(fit.angles, joint.order).degrees_from(asked) < miss / 2.0 + 1e-4
+    }
   }
 }
 
@@ -388,9 +427,12 @@ test "near gimbal lock, sharing is never further from the pose than plain clampi
     (order, gap) = (joint.order, [0.0, 2.0, 30.0][rng.below(3)] * (rng.float() - 0.5))
     middle = 180.0 * F64(rng.below(2)) - 90.0 + gap
     pose = order.angles(any_angle(edit rng), middle, any_angle(edit rng))
-    fit = joint.pose(pose, any_angles(edit rng))
-    plain = joint.limits.clamp(fit.wanted)
-    expect fit.angles.about(order.middle) == plain.about(order.middle)
+    previous = any_angles(edit rng)
+    fit = joint.pose(pose, previous)
+    (plain, others) = (joint.limits.clamp(fit.wanted), joint.clamp_other(fit.wanted, previous))
+    ended = fit.angles.about(order.middle)
+    expect ended == plain.about(order.middle)
+      or others.any(other => ended.is_near(other.about(order.middle), 1e-9))
 
     // The share suits the middle angle that was wanted. At another, either way may be nearer.
     if joint.hit_axes(fit.wanted).has(order.middle) { continue }

@@ -84,7 +84,7 @@ fn rivals(joint: Joint, angles: Angles, previous: Angles) -> List<Angles> {
   List.filled_by(72, i => order.angles(first + 5.0 * F64(i), middle, last + sign * F64(i)))
 }
 
-fn best_windings(limits: Limits, angles: Angles, previous: Angles) -> Angles {
+pub fn best_windings(limits: Limits, angles: Angles, previous: Angles) -> Angles {
   Angles {
     x: best_winding(limits.x, angles.x, previous.x),
     y: best_winding(limits.y, angles.y, previous.y),
