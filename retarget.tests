@@ -154,6 +154,12 @@ test "identical skeletons still keep to their limits" {
   expect clip.report.hits.map(hit => hit.frame) == [0]
 }
 
+test "between identical skeletons, a knee with one limit doesn't bend backward" {
+  knee = lone(each(Order.all), limits: Limits { x: Range(0.0, 150.0) })
+  expect carry(knee, knee, Angles { x: -40.0 }) == Angles {}
+  expect carry(knee, knee, Angles { x: 175.0 }) == Angles { x: 150.0 }
+}
+
 test "between identical skeletons, a free axis doesn't jump as another leaves its limit" {
   knee = lone(:zxy, limits: Limits { x: Range(0.0, 150.0) })
   frames: List<Frame> = [[Angles { x: -1.0, y: 200.0 }], [Angles { x: 1.0, y: 200.0 }]]
