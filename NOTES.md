@@ -12,6 +12,14 @@
   That's how a knee would bend backward with no hit, so it may only get there smoothly. But a
   shoulder with only a twist limit is then clamped if a clip starts in such a pose or cuts to one,
   as with x 40, y 100 and z 100 where x is from 0 to 60. It stays clamped until it leaves them.
+- **Should a clamped joint take the nearest pose that it can reach?** SPEC.md clamps the angles, so
+  it doesn't, and it can jump. Take a knee that's a hinge on its middle axis, whose source is 10
+  degrees out of line. As the source bends from 89 to 91, the knee goes from 80 to 100, and if one
+  outer axis is free, that swings by 81. The nearest pose would be smooth there, but would move
+  axes that passed no limit.
+- **Should wide limits count as none?** Only a full turn does. So a knee with x from 0 to 150, and y
+  and z from -170 to 170, bends backward by turning over: x -40 gives x 140, y -170 and z -170, with
+  a hit on y and z. Narrow limits on y and z stop it, and so do none.
 
 ## Rules that must always hold
 1. No joint is ever posed outside its limits. Clamping an angle gives a value inside the range.
@@ -36,8 +44,8 @@
   lock, the first and last axes may still split their turn in any way.
 - If that one limit is on the middle axis, the other two can't go over within 45 degrees of gimbal
   lock, where a knee's wobble would swing them. If they're over already, they can stay.
-- If it's on an outer axis and the joint rests in gimbal lock, the limit stops no motion, since the
-  other outer axis turns about the same line. Limit both.
+- If it's on an outer axis and the joint rests in gimbal lock, the limit doesn't stop a bend, since
+  the other outer axis turns about the same line. Limit both.
 - Each axis is clamped by itself, except within 15 degrees of gimbal lock. There the first and last
   axes nearly line up, so each takes up some of what's clamped off the other: all of it in the
   lock, three quarters at 7.5 degrees, and none at 15.

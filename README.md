@@ -78,7 +78,8 @@ These hold for every call that returns.
   is only tested.
 - There are no other hits, none is listed twice, and they're in order of frame and then of joint.
 - If two skeletons were built from the same list of joints, and a joint is mapped to itself, its
-  angles come back exactly, with no hit, in each frame where they're within its limits.
+  angles come back exactly, with no hit, in each frame where they're within its limits. If they pass
+  by 0.00001 degrees or less, they're only clamped by that much, and there's still no hit.
 - `matching_names` pairs each name that both skeletons have with itself, and nothing else.
 - A name that parses as an order prints back the same, and every order's name parses to that order.
 
@@ -87,10 +88,12 @@ These hold for every call that returns.
   A mapped joint turns as its source does, to within the tolerance, unless a hit is reported for
   that joint and frame, and a reported hit did change the rotation.
 - **Which angles spell a rotation,** against a model that tries the other spellings. So it's only
-  tested that a pose which the joint can reach isn't reported as a hit, and that curves don't jump.
-  NOTES.md gives the rules, with an exception for a joint that has a limit on just one axis.
+  tested that a pose which the joint can reach isn't reported as a hit, and that smooth motion
+  within the limits gives smooth curves. NOTES.md gives the rules, with exceptions for a joint that
+  has a limit on just one axis.
 - **Which pose a joint with a hit ends up in,** beyond its being within the limits. That includes
-  how the outer axes share their overshoot near gimbal lock.
+  how the outer axes share their overshoot near gimbal lock. It isn't always the nearest pose, and
+  a clamped joint can jump between frames, so look over the frames that have hits.
 - That the same joints give back the same angles when they're listed in another order.
 - Which error a bad input gets, and which joint or frame it names.
 - A clip of 100 joints and 100,000 frames, by test/long_clip.stet.

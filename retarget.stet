@@ -50,8 +50,8 @@ pub data JointReport { name: Text, motion: Motion }
 
 pub type Motion = follows(source: Text) | at_rest
 
-// A target joint that was clamped in a frame. `wanted` is what its angles would have been without
-// limits, and `axes` says which of those were out of range.
+// A target joint that was clamped in a frame. `wanted` spells the rotation that it would have had
+// without limits, and `axes` says which of those angles were out of range.
 pub data LimitHit { frame: Size, joint: Text, axes: List<Axis>, wanted: Angles }
 
 pub type FrameError =
