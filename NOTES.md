@@ -1,25 +1,11 @@
 # Notes
 
 ## Open questions
-- **What if identical skeletons are given a rotation that's outside the limits?** SPEC.md says both
-  that the output equals the input and that it's clamped. The limit wins, and the hit is reported.
-- **What is "the stated tolerance"?** SPEC.md doesn't state one. It's 0.0001 degrees.
-- **What if an unmapped target joint rests outside its own limits?** It can't both stay at rest and
-  keep to its limits, so that name map is refused. A mapped joint may rest outside its limits.
-- **Should an unmapped source joint's motion pass to its children?** SPEC.md maps one joint at a
-  time, so it doesn't. That motion is left out, and the report names the joint.
-- **May a joint with a limit on only one axis jump to a pose with both other axes turned over?**
-  That's how a knee would bend backward with no hit, so it may only get there smoothly. But a
-  shoulder with only a twist limit is then clamped if a clip starts in such a pose or cuts to one,
-  as with x 40, y 100 and z 100 where x is from 0 to 60. It stays clamped until it leaves them.
 - **Should a clamped joint take the nearest pose that it can reach?** SPEC.md clamps the angles, so
   it doesn't, and it can jump. Take a knee that's a hinge on its middle axis, whose source is 10
   degrees out of line. As the source bends from 89 to 91, the knee goes from 80 to 100, and if one
   outer axis is free, that swings by 81. The nearest pose would be smooth there, but would move
   axes that passed no limit.
-- **Should wide limits count as none?** Only a full turn does. So a knee with x from 0 to 150, and y
-  and z from -170 to 170, bends backward by turning over: x -40 gives x 140, y -170 and z -170, with
-  a hit on y and z. Narrow limits on y and z stop it, and so do none.
 
 ## Rules that must always hold
 1. No joint is ever posed outside its limits. Clamping an angle gives a value inside the range.
@@ -32,6 +18,14 @@
 6. An Euler order's name means one order, and that order prints as the same name.
 
 ## Other rules
+- The tolerance that SPEC.md speaks of is 0.0001 degrees.
+- Between identical skeletons, the limits win, and the hit is reported.
+- A name map is refused if it leaves out a target joint that rests outside its own limits. A mapped
+  joint may rest outside them.
+- An unmapped source joint's motion is left out, and doesn't pass to its children. The report names
+  the joint.
+- Only a range of 360 degrees or more counts as no limit, so very wide limits on a knee's other axes
+  can let it bend backward.
 - An angle outside its range goes to the end that's nearer around the circle.
 - A rotation can be spelled by several sets of angles. The one that passes the limits least is used,
   and among equals, the nearest to the frame before (or to the rest pose, in the first frame). Two
@@ -40,8 +34,8 @@
 - A joint with a limit on only one axis could get around it by turning both other axes over: an
   outer axis more than 90 degrees from rest, or the middle one to the far side of gimbal lock. That
   spelling is only chosen if neither has moved more than 45 degrees since the frame before, and
-  otherwise the limit is hit. A range of 360 degrees or more counts as no limit here. In gimbal
-  lock, the first and last axes may still split their turn in any way.
+  otherwise the limit is hit, even in a clip's first frame. In gimbal lock, the first and last axes
+  may still split their turn in any way.
 - If that one limit is on the middle axis, the other two can't go over within 45 degrees of gimbal
   lock, where a knee's wobble would swing them. If they're over already, they can stay.
 - If it's on an outer axis and the joint rests in gimbal lock, the limit doesn't stop a bend, since

@@ -61,6 +61,17 @@ frame.
 
 A clip of 100 joints and 100,000 frames takes about 4 seconds on one core.
 
+## Limits of the package
+- **A joint with a limit on one axis may only turn both other axes over smoothly,** by up to 45
+  degrees a frame, since the input can't tell a jump to such a pose from a knee that bends backward.
+  So an XYZ shoulder with only x limited, from 0 to 60, is clamped if a clip starts at (40, 100, 100)
+  or cuts to it, and stays clamped until it leaves such poses. Give it a limit on a second axis,
+  even one as wide as -179 to 179, or lead into the pose from rest over a few frames.
+- **Only a range of a full turn counts as no limit,** so very wide limits on a knee's other axes can
+  let it bend backward. With x from 0 to 150, and y and z from -170 to 170, a bend of -40 turns the
+  knee over, and the hit is on y and z. Narrow those two to the play that the knee really has, or
+  take their limits off.
+
 ## What's proved
 These hold for every call that returns.
 - Clamping any number to a range gives a value inside that range. An angle that's in range is left

@@ -61,6 +61,31 @@ test "a knee that rests turned on its middle axis doesn't bend backward" {
   expect clip.report.hits.map(hit => "{hit.axes}") == ["[x]"]
 }
 
+test "a shoulder with one limit reaches a turned-over pose by a second limit, or by a lead-in" {
+  (twist, pose) = (Limits { x: Range(0.0, 60.0) }, Angles { x: 40.0, y: 100.0, z: 100.0 })
+  source = lone(:xyz, Angles { x: 360.0 })  // Its rest differs, so its angles aren't just copied.
+  shoulder = lone(:xyz, limits: twist)
+  expect not is_near(carry(source, shoulder, pose), pose)
+
+  wide = lone(:xyz, limits: Limits { ..twist, y: Range(-179.0, 179.0) })
+  expect is_near(carry(source, wide, pose), pose)
+
+  frames: List<Frame> = [[Angles { y: 40.0, z: 40.0 }], [Angles { y: 80.0, z: 80.0 }], [pose]]
+  expect is_near(transfer(source, shoulder, [("knee", "knee")], frames).frames[2][0], pose)
+}
+
+test "a knee bends backward if its other limits are very wide, but not if they're narrow or off" {
+  (bend, backward) = (Range(0.0, 150.0), Angles { x: -40.0 })
+  wide = lone(:xyz, limits: Limits { x: bend, y: Range(-170.0, 170.0), z: Range(-170.0, 170.0) })
+  clip = transfer(lone(:zxy), wide, [("knee", "knee")], [[backward]])
+  expect matrix(clip.frames[0][0], :xyz).degrees_from(matrix(backward, :xyz)) < 15.0
+  expect clip.report.hits.map(hit => "{hit.axes}") == ["[y, z]"]
+
+  play = each(none, some(Range(-30.0, 30.0)))
+  knee = lone(:xyz, limits: Limits { x: bend, y: play, z: play })
+  expect is_near(carry(lone(:zxy), knee, backward), Angles {})
+}
+
 test "a pose that's a hair from one that the joint can reach stays close to it" {
   limits = Limits { x: Range(0.0, 90.0), y: Range(-90.0, 120.0), z: Range(-150.0, 45.0) }
   pose = Angles { x: 90.0, y: -89.99, z: 134.0 }
