@@ -1,0 +1,81 @@
+// Tries the pose that a clamped joint takes when it has limits on two or three axes.
+import retarget { Angles, Clip, Frame, Joint, Limits, Order, Range, Skeleton, transfer }
+import ../src/model { matrix }
+
+// Retargets poses between two skeletons of one joint, which rests at 0.
+fn carry(from: Order, to: Order, limits: Limits, poses: [Angles]) -> Clip {
+  source = Skeleton([Joint { name: "joint", order: from, limits }])
+  target = Skeleton([Joint { name: "joint", order: to, limits }])
+  frames: List<Frame> = poses.map(pose => List.filled(1, pose))
+  transfer(source, target, [("joint", "joint")], frames)
+}
+
+fn xyz(x: F64, y: F64, z: F64) -> Angles { Angles { x, y, z } }
+
+fn rounded(angles: Angles) -> Angles {
+  Angles { x, y, z } = angles
+  xyz((x * 1e3).round() / 1e3, (y * 1e3).round() / 1e3, (z * 1e3).round() / 1e3)
+}
+
+// Returns the joint's angles in each frame, to three places.
+fn poses_of(clip: Clip) -> List<Angles> { clip.frames.map(frame => rounded(frame[0])) }
+
+fn hits_of(clip: Clip) -> List<Text> { clip.report.hits.map(hit => "{hit.frame} {hit.axes}") }
+
+fn around_zero(degrees: F64) -> Range { Range(-degrees, degrees) }
+
+fn knee(y: Range?, z: Range?) -> Limits { Limits { x: Range(0.0, 150.0), y, z } }
+
+// Bends a degree a frame, while it's 10 degrees out of line.
+fn crooked_bend(from: Int, to: Int) -> List<Angles> {
+  List.filled_by(to - from + 1, at => xyz(F64(from + at), 0.0, 10.0))
+}
+
+test "a hinge follows a source that's out of line through 90 degrees" {
+  clip = carry(:xyz, :zxy, knee(around_zero(0.0), around_zero(0.0)), crooked_bend(89, 91))
+  expect poses_of(clip) == [xyz(89.0, 0.0, 0.0), xyz(90.0, 0.0, 0.0), xyz(91.0, 0.0, 0.0)]
+  expect hits_of(clip) == ["0 [y, z]", "1 [y, z]", "2 [y, z]"]
+}
+
+test "a knee's free axis doesn't swing as a source that's out of line passes 90 degrees" {
+  clip = carry(:xyz, :zxy, knee(around_zero(0.0), none), crooked_bend(89, 91))
+  expect poses_of(clip) == [xyz(88.985, 0.0, 0.176), xyz(90.0, 0.0, 0.0), xyz(91.015, 0.0, -0.176)]
+  expect hits_of(clip) == ["0 [y]", "1 [y]", "2 [y]"]
+}
+
+test "a knee with some play doesn't pop anywhere in its bend" {
+  frames = carry(:xyz, :zxy, knee(around_zero(5.0), around_zero(5.0)), crooked_bend(0, 140)).frames
+  for number in 1..141 {
+    expect matrix(frames[number][0], :zxy).degrees_from(matrix(frames[number - 1][0], :zxy)) <= 3.0
+  }
+}
+
+test "a shoulder takes the nearest pose, though that moves axes that passed no limit" {
+  limits = Limits { x: around_zero(70.0), y: Range(-110.0, 45.0), z: Range(-90.0, 80.0) }
+  pose = xyz(-49.0, 79.0, 66.0)
+  clip = carry(:zyx, :xzy, limits, [pose])
+  expect poses_of(clip) == [xyz(-70.0, 8.642, 80.0)]
+  expect matrix(clip.frames[0][0], :xzy).degrees_from(matrix(pose, :zyx)).to_fixed(3) == "27.608"
+  expect hits_of(clip) == ["0 [x]"]
+  expect rounded(clip.report.hits[0].wanted) == xyz(-160.645, -79.711, 64.246)
+}
+
+test "between identical skeletons, the nearest pose keeps a free axis's whole turns" {
+  limits = Limits { x: around_zero(30.0), y: around_zero(80.0) }
+  poses = [xyz(29.0, 0.0, 200.0), xyz(31.0, 0.0, 200.0), xyz(31.0, 30.0, 200.0)]
+  clip = carry(:xyz, :xyz, limits, poses)
+  expect poses_of(clip) == [xyz(29.0, 0.0, 200.0), xyz(30.0, 0.0, 200.0), xyz(30.0, 30.004, 200.5)]
+  expect hits_of(clip) == ["1 [x]", "2 [x]"]
+}
+
+test "a hinge that's asked for the opposite of its range stays at the end where it was" {
+  limits = Limits { x: around_zero(30.0), y: around_zero(0.0), z: around_zero(0.0) }
+  clip = carry(:zxy, :xyz, limits, [-100.0, 180.0, 180.0, 100.0, 180.0].map(x => Angles { x }))
+  expect poses_of(clip) == [-30.0, -30.0, -30.0, 30.0, 30.0].map(x => Angles { x })
+  expect hits_of(clip) == ["0 [x]", "1 [x]", "2 [x]", "3 [x]", "4 [x]"]
+}
+
+test "a knee with one limit still stops at it, though it could reach the pose by turning over" {
+  clip = carry(:zxy, :xyz, knee(none, none), [Angles { x: -40.0 }])
+  expect poses_of(clip) == [Angles {}] and hits_of(clip) == ["0 [x]"]
+}
