@@ -1,7 +1,8 @@
 import random { Rng }
 import ./model { is_near, matrix }
+import ./nearest_model { least_miss }
 import ./skeleton { Joint }
-import ./spelling_model { best_windings, better_spelling, is_evasion, other_spelling }
+import ./spelling_model { best_windings, better_spelling, is_evasion, limit_count, other_spelling }
 
 const rest = Angles {}
 
@@ -460,5 +461,45 @@ test "no joint twitches when a pose that it can hold in gimbal lock wobbles" (se
     fit = joint.fit(euler.to_rotation(held, order).times(euler.to_rotation(wobble, order)), held)
     asked = matrix(held, order).times(matrix(wobble, order))
     expect matrix(fit.angles, order).degrees_from(asked) < 5.0
+  }
+}
+
+// Returns a joint with limits on two or three axes.
+fn any_tight_gimbal(edit rng: Rng) -> Gimbal {
+  loop {
+    joint = any_gimbal(edit rng)
+    if limit_count(joint.limits) >= 2 { return joint }
+  }
+}
+
+// Half of these are just outside the limits or beside gimbal lock, where small errors show.
+fn Gimbal.any_request(self, edit rng: Rng) -> Angles {
+  pose = any_angles(edit rng)
+  nudge = (rng.float() - 0.5) * 0.1.powi(rng.below(8) - 1)
+  match rng.below(4) {
+    0 => {
+      Angles { x, y, z } = @limits.clamp(pose)
+      Angles { x: x + nudge, y: y - nudge, z: z + nudge }
+    }
+    1 => {
+      middle = 180.0 * F64(rng.below(2)) - 90.0 + nudge
+      @order.angles(pose.about(@order.first), middle, pose.about(@order.last))
+    }
+    else => pose
+  }
+}
+
+test "with two or three limits, no pose within them is nearer than the one that's taken" (
+  seed: Int,
+) {
+  var rng = random.new(seed)
+  for _ in 0..5 {
+    joint = any_tight_gimbal(edit rng)
+    (pose, previous) = (joint.any_request(edit rng), any_angles(edit rng))
+    asked = matrix(pose, joint.order)
+    (converted, copied) = (joint.pose(pose, previous), joint.fit_written(pose, previous))
+    least = least_miss(joint.order, joint.limits, asked, hint: converted.angles)
+    expect matrix(converted.angles, joint.order).degrees_from(asked) < least + 1e-4
+    expect matrix(copied.angles, joint.order).degrees_from(asked) < least + 1e-4
   }
 }

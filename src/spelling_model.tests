@@ -42,6 +42,8 @@ pub fn is_evasion(joint: Joint, angles: Angles, previous: Angles) -> Bool {
   not is_smooth or (limited == joint.order.middle and is_near_lock and not was_over)
 }
 
+pub fn limit_count(limits: Limits) -> Int { Axis.all.count(axis => is_limited(limits.about(axis))) }
+
 fn is_limited(limit: Range?) -> Bool { limit is some(range) and range.high - range.low < 360.0 }
 
 fn is_turned_over(joint: Joint, axis: Axis, angles: Angles) -> Bool {
