@@ -1,11 +1,7 @@
 # Notes
 
 ## Open questions
-- **Should a clamped joint take the nearest pose that it can reach?** SPEC.md clamps the angles, so
-  it doesn't, and it can jump. Take a knee that's a hinge on its middle axis, whose source is 10
-  degrees out of line. As the source bends from 89 to 91, the knee goes from 80 to 100, and if one
-  outer axis is free, that swings by 81. The nearest pose would be smooth there, but would move
-  axes that passed no limit.
+None.
 
 ## Rules that must always hold
 1. No joint is ever posed outside its limits. Clamping an angle gives a value inside the range.
@@ -16,6 +12,8 @@
 4. If a limit changed my motion, the report names the joint and the frame. It names no others.
 5. Between identical skeletons, motion that's within the limits comes back as it went in.
 6. An Euler order's name means one order, and that order prints as the same name.
+7. If a joint with limits on two or three axes is clamped, no pose within its limits is nearer to
+   what I asked for.
 
 ## Other rules
 - The tolerance that SPEC.md speaks of is 0.0001 degrees.
@@ -26,7 +24,6 @@
   the joint.
 - Only a range of 360 degrees or more counts as no limit, so very wide limits on a knee's other axes
   can let it bend backward.
-- An angle outside its range goes to the end that's nearer around the circle.
 - A rotation can be spelled by several sets of angles. The one that passes the limits least is used,
   and among equals, the nearest to the frame before (or to the rest pose, in the first frame). Two
   that pass the limits by amounts within 0.00001 degrees of each other are equals.
@@ -40,13 +37,21 @@
   lock, where a knee's wobble would swing them. If they're over already, they can stay.
 - If it's on an outer axis and the joint rests in gimbal lock, the limit doesn't stop a bend, since
   the other outer axis turns about the same line. Limit both.
-- Each axis is clamped by itself, except within 15 degrees of gimbal lock. There the first and last
-  axes nearly line up, so each takes up some of what's clamped off the other: all of it in the
-  lock, three quarters at 7.5 degrees, and none at 15.
-- If clamping leaves a joint 5 degrees or more from the wanted rotation, and clamping the other
-  spelling leaves it less than half as far, it takes that pose. The hit is reported just the same.
+- With one limit, an angle outside its range goes to the end that's nearer around the circle. Only
+  that axis moves, except within 15 degrees of gimbal lock. There the first and last axes nearly
+  line up, so the free one takes up some of what's clamped off the other: all of it in the lock,
+  three quarters at 7.5 degrees, and none at 15.
+- With limits on two or three axes, a joint that has a hit takes the pose within them that's the
+  smallest turn from the wanted rotation, to within the tolerance. That may move an axis that passed
+  no limit, even between identical skeletons. The hit still holds the wanted spelling and its axes.
+- Among equally near poses, it takes the one whose angles are nearest to the frame before (or to the
+  rest pose, in the first frame), by the sum of their differences. Two poses whose turns from the
+  wanted rotation are within 0.00001 degrees of each other are equals.
+- An axis with room for whole turns takes those that bring it nearest to the frame before.
 - If two joints have the same order and rest rotation, from their parents and from the world, angles
   that are within the limits are copied exactly as they were written. Others are clamped as they
-  were written, unless another spelling passes the limits less.
+  were written, unless another spelling passes the limits less. They keep the whole turns that they
+  were written with, but an axis that the nearest pose moves by over 135 degrees may go the other
+  way around, toward the frame before.
 - Orders that repeat an axis, such as ZXZ, aren't accepted, since limits and angles are per axis.
 - A name map may repeat a pair, but may not give one target joint two sources.

@@ -4,6 +4,8 @@
 // is also (a + 180, 180 - b, c + 180). Clamping the wrong spelling would wreck a pose that the
 // joint can reach, such as a knee bent past 90 degrees on its middle axis, so one is chosen first.
 
+part nearest
+
 must only panic explicitly
 
 import ./euler { Angles, Axis, Order, Rotation }
@@ -16,8 +18,9 @@ const rounding = 1e-5
 // Within this many degrees of gimbal lock, the outer axes start to share their overshoot.
 const lock_zone = 15.0
 
-// A clamped pose that's under this many degrees from the wanted one isn't worth respelling.
-const small_miss = 5.0
+// A copied angle that clamping moves by up to this many degrees keeps the turns it was written
+// with.
+const max_shift = 135.0
 
 // An axis that moves no more than this many degrees between two frames hasn't jumped.
 const max_step = 45.0
@@ -46,7 +49,7 @@ pub fn Gimbal.fit(self, rotation: Rotation, previous: Angles) -> Fit {
     @choose(@wind(plain, previous), @wind(@flip(plain), previous), previous)
   }
 
-  Fit { angles: @clamp(wanted, previous), wanted }
+  Fit { angles: @clamp(wanted, previous, anchor: previous), wanted }
 }
 
 // Fits angles that are already written for this joint. The animator's own numbers are kept, unless
@@ -60,7 +63,18 @@ pub fn Gimbal.fit_written(self, given: Angles, previous: Angles) -> Fit {
   claim if passed_axes(@limits, given).is_empty() { identical(result.wanted, given) }
 
   wanted = if @hit_axes(given).is_empty() { given } else { @respell(given, previous) }
-  Fit { angles: @clamp(wanted, previous), wanted }
+  Fit { angles: @clamp(wanted, previous, anchor: written_anchor(wanted, previous)), wanted }
+}
+
+// Returns what a copied joint's clamped angles are wound toward. It leans from the written angles
+// to `previous`, so that an axis that's moved by about half a turn doesn't flip between its sides.
+fn written_anchor(written: Angles, previous: Angles) -> Angles {
+  lean = 180.0 - max_shift
+  Angles {
+    x: previous.x.clamp(written.x - lean, written.x + lean),
+    y: previous.y.clamp(written.y - lean, written.y + lean),
+    z: previous.z.clamp(written.z - lean, written.z + lean),
+  }
 }
 
 fn Gimbal.respell(self, given: Angles, previous: Angles) -> Angles {
@@ -71,24 +85,17 @@ fn Gimbal.respell(self, given: Angles, previous: Angles) -> Angles {
   if gain > rounding and not @evades_limit(other, previous) { other } else { kept }
 }
 
-// Overshoots can cancel or add up, so the spelling that passes the limits least may not be the one
-// that's nearer once it's clamped. Changing spelling makes curves jump, so it has to gain a lot.
-fn Gimbal.clamp(self, wanted: Angles, previous: Angles) -> Angles {
+// A joint with just one limit doesn't take the nearest pose, which could be one that's turned over.
+fn Gimbal.clamp(self, wanted: Angles, previous: Angles, anchor: Angles) -> Angles {
   claim @limits.allows(result)
   claim if passed_axes(@limits, wanted).is_empty() { is_trimmed(@limits, wanted, result) }
 
-  angles = @limits.clamp(@share_overshoot(wanted))
-  if @hit_axes(wanted).is_empty() { return angles }
-
-  miss = euler.degrees_between(angles, wanted, @order)
-  if miss < small_miss { return angles }
-
-  other = @wind(@flip(wanted), previous)
-  if @evades_limit(other, previous) { return angles }
-
-  rival = @limits.clamp(@share_overshoot(other))
-  if euler.degrees_between(rival, wanted, @order) < miss / 2.0 { rival } else { angles }
+  if @hit_axes(wanted).is_empty() { return @limits.clamp(wanted) }
+  if @free_axes().size >= 2 { return @limits.clamp(@share_overshoot(wanted)) }
+  @nearest_pose(wanted, previous, anchor)
 }
+
+fn Gimbal.free_axes(self) -> List<Axis> { Axis.all.filter(axis => is_free(@limits.about(axis))) }
 
 // Returns the axes on which these angles hit a limit.
 pub fn Gimbal.hit_axes(self, wanted: Angles) -> List<Axis> {
@@ -116,7 +123,7 @@ fn Gimbal.choose(self, a: Angles, b: Angles, previous: Angles) -> Angles {
 // knee would then bend backward with no hit. But hips in a cartwheel can have the very same angles,
 // so they're told apart by whether the joint got there a step at a time.
 fn Gimbal.evades_limit(self, angles: Angles, previous: Angles) -> Bool {
-  free = Axis.all.filter(axis => is_free(@limits.about(axis)))
+  free = @free_axes()
   if free.size != 2 or not @are_turned_over(free, angles) { return false }
 
   jumps =
@@ -178,7 +185,7 @@ fn Gimbal.stops(self, axis: Axis, previous: Angles) -> List<F64> {
 // That fades out toward the edge of the zone, so that a joint doesn't jump as it enters.
 fn Gimbal.share_overshoot(self, angles: Angles) -> Angles {
   distance = @degrees_from_lock(angles) / lock_zone
-  if distance >= 1.0 or @hit_axes(angles).is_empty() { return angles }
+  if distance >= 1.0 { return angles }
 
   share = (1.0 - distance * distance) * @lock_sign(angles)
   (first_limit, last_limit) = (@limits.about(@order.first), @limits.about(@order.last))

@@ -2,7 +2,7 @@ import random { Rng }
 import ./model { is_near, matrix }
 import ./nearest_model { least_miss }
 import ./skeleton { Joint }
-import ./spelling_model { best_windings, better_spelling, is_evasion, limit_count, other_spelling }
+import ./spelling_model { better_spelling, is_evasion, limit_count }
 
 const rest = Angles {}
 
@@ -23,9 +23,8 @@ test "a knee bends past 90 degrees on its middle axis" {
   expect is_near(fit.angles, bent) and knee().hit_axes(fit.wanted) == []
 }
 
-test "only the axes that pass a limit are clamped" {
+test "a hit holds the wanted angles, and only the axes that pass a limit" {
   fit = knee().pose(Angles { x: 170.0, y: 10.0, z: -20.0 })
-  expect is_near(fit.angles, Angles { x: 150.0, y: 10.0, z: -5.0 })
   expect is_near(fit.wanted, Angles { x: 170.0, y: 10.0, z: -20.0 })
   expect knee().hit_axes(fit.wanted) == [:x, :z]
 }
@@ -104,7 +103,7 @@ test "an elbow that's held past its limit doesn't flip between two equal spellin
 }
 
 test "an angle that's opposite its range stays at the end where it was" {
-  joint = gimbal(:xyz, Limits { x: Range(-10.3, 50.9), y: Range(-60.0, 60.0), z: Range(-9.0, 9.0) })
+  joint = gimbal(:xyz, Limits { x: Range(-10.3, 50.9) })
   end = each(-10.3, 50.9)
   for step in 0..50 {
     opposite = Angles { x: 200.3, y: 1.1 * F64(step), z: 7.0 }
@@ -194,35 +193,53 @@ fn alignment(order: Order, middle: F64) -> F64 {
   if matrix(first, order).degrees_from(matrix(last, order)) < 1.0 { 1.0 } else { -1.0 }
 }
 
-test "near gimbal lock, each outer axis takes a share of the other's overshoot, which fades out" {
+fn limit_on(axis: Axis, range: Range) -> Limits {
+  match axis {
+    :x => Limits { x: range }
+    :y => Limits { y: range }
+    :z => Limits { z: range }
+  }
+}
+
+test "near gimbal lock, a free outer axis takes a share of the one limit's overshoot, which fades" {
   (order, lock, side) = (each(Order.all), each(90.0, -90.0), each(1.0, -1.0))
-  (joint, sign) = (shoulder(order), alignment(order, lock))
+  sign = alignment(order, lock)
   for (gap, share) in [(1.5, 0.99), (7.5, 0.75), (13.5, 0.19), (15.0, 0.0), (16.0, 0.0)] {
     middle = lock + side * gap
-    first_over = joint.pose(order.angles(18.0, middle, 1.0))
+    resting = order.angles(0.0, middle, 0.0)
+    on_first = Gimbal { order, rest: resting, limits: limit_on(order.first, Range(-10.0, 10.0)) }
+    first_over = on_first.pose(order.angles(18.0, middle, 1.0), resting)
     expect is_near(first_over.angles, order.angles(10.0, middle, 1.0 + sign * share * 8.0))
-    last_over = joint.pose(order.angles(1.0, middle, -36.0))
+
+    on_last = Gimbal { ..on_first, limits: limit_on(order.last, Range(-30.0, 30.0)) }
+    last_over = on_last.pose(order.angles(1.0, middle, -36.0), resting)
     expect is_near(last_over.angles, order.angles(1.0 - sign * share * 6.0, middle, -30.0))
   }
 }
 
-test "near gimbal lock, overshoots that cancel leave both axes at their limits" {
-  fit = shoulder(:xyz).pose(Angles { x: 40.0, y: 78.0, z: -58.0 })
-  expect is_near(fit.angles, Angles { x: 10.0, y: 78.0, z: -30.0 })
+// True if the model finds no pose within the limits that's nearer by more than the tolerance.
+fn Gimbal.is_nearest(self, angles: Angles, pose: Angles) -> Bool {
+  asked = matrix(pose, @order)
+  matrix(angles, @order).degrees_from(asked) < least_miss(@order, @limits, asked, angles) + 1e-4
 }
 
-test "a clamped joint changes its spelling for one that ends far nearer, if it's 5 degrees off" {
+test "near gimbal lock, overshoots that cancel leave the joint in the nearest pose" {
+  pose = Angles { x: 40.0, y: 78.0, z: -58.0 }
+  expect shoulder(:xyz).is_nearest(shoulder(:xyz).pose(pose).angles, pose)
+}
+
+test "a clamped joint ends nearer to the other spelling if that's the nearer pose" {
   joint =
     gimbal(:xyz, Limits { x: Range(-45.0, 150.0), y: Range(-20.0, 90.0), z: Range(-5.0, 5.0) })
-  fit = joint.pose(Angles { x: 64.0, y: 74.0, z: -125.0 })
-  expect is_near(fit.wanted, Angles { x: 64.0, y: 74.0, z: -125.0 })
-  expect is_near(fit.angles, Angles { x: -45.0, y: 90.0, z: 5.0 })
+  pose = Angles { x: 64.0, y: 74.0, z: -125.0 }
+  fit = joint.pose(pose)
+  expect is_near(fit.wanted, pose) and joint.is_nearest(fit.angles, pose)
 
   // The other spelling passes both outer limits by 10 degrees, in ways that nearly cancel.
   reach = Range(-100.0, 100.0)
   arm = gimbal(:xyz, Limits { x: reach, y: Range(-90.0, 90.0), z: reach })
-  expect arm.pose(Angles { x: 70.0, y: 94.9, z: -70.0 }).angles.y == 90.0
-  expect arm.pose(Angles { x: 70.0, y: 95.1, z: -70.0 }).angles.y.is_near(84.9, 1e-9)
+  raised = Angles { x: 70.0, y: each(94.9, 95.1), z: -70.0 }
+  expect arm.pose(raised).angles.y < 90.0 and arm.is_nearest(arm.pose(raised).angles, raised)
 }
 
 test "near gimbal lock, an axis that passes the end of a full turn has nothing to give back" {
@@ -232,9 +249,13 @@ test "near gimbal lock, an axis that passes the end of a full turn has nothing t
 }
 
 test "near gimbal lock, an axis that takes a share keeps its whole turns" {
-  joint = gimbal(:xyz, Limits { x: Range(-10.0, 10.0), y: Range(0.0, 85.0) })
-  fit = joint.pose(Angles { x: 30.0, y: 82.5, z: 5.0 }, Angles { z: 720.0 })
+  (pose, previous) = (Angles { x: 30.0, y: 82.5, z: 5.0 }, Angles { z: 720.0 })
+  fit = gimbal(:xyz, Limits { x: Range(-10.0, 10.0) }).pose(pose, previous)
   expect is_near(fit.angles, Angles { x: 10.0, y: 82.5, z: 740.0 })
+
+  joint = gimbal(:xyz, Limits { x: Range(-10.0, 10.0), y: Range(0.0, 85.0) })
+  nearest = joint.pose(pose, previous).angles
+  expect joint.is_nearest(nearest, pose) and nearest.z.round() == 745.0
 }
 
 test "passing a limit by rounding is clamped, but isn't a hit and moves no other axis" {
@@ -285,14 +306,12 @@ fn Gimbal.model(self) -> Joint {
   Joint { name: "joint", order: @order, rest: @rest, limits: @limits }
 }
 
-// Clamps each axis of the other spelling by itself. The answers differ only where two windings tie,
-// even in their distance from `previous`, and then any of them is right.
-fn Gimbal.clamp_other(self, wanted: Angles, previous: Angles) -> List<Angles> {
-  List.filled_by(8, i => {
-    lean = [i % 2, i / 2 % 2, i / 4].map(side => 1e-6 * (F64(side) - 0.5))
-    leaning = Angles { x: previous.x + lean[0], y: previous.y + lean[1], z: previous.z + lean[2] }
-    @limits.clamp(best_windings(@limits, other_spelling(@model(), wanted), leaning))
-  })
+// Returns a joint that has a limit on this many axes.
+fn any_gimbal_with(edit rng: Rng, count: Int) -> Gimbal {
+  loop {
+    joint = any_gimbal(edit rng)
+    if limit_count(joint.limits) == count { return joint }
+  }
 }
 
 test "no spelling suits the limits better than the one that's chosen" (seed: Int) {
@@ -371,8 +390,7 @@ test "a hinge with one limit stops at it, however it rests" (seed: Int) {
 
     at_rest = resting.about(axis)
     range = Range(at_rest - 100.0 * rng.float(), at_rest + 100.0 * rng.float())
-    limit_on = Axis.all.map(other => if other == axis { some(range) } else { none })
-    limits = Limits { x: limit_on[0], y: limit_on[1], z: limit_on[2] }
+    limits = limit_on(axis, range)
     joint = Gimbal { order, rest: resting, limits }
 
     past = 1.0 + 78.0 * rng.float()
@@ -398,45 +416,27 @@ test "a knee with one limit doesn't get around it by wobbling past gimbal lock" 
   expect previous.x == most
 }
 
-test "over 15 degrees from gimbal lock, each axis is clamped by itself" (seed: Int) {
+test "over 15 degrees from gimbal lock, a joint's one limit only clamps its own axis" (seed: Int) {
   var rng = random.new(seed)
   for _ in 0..40 {
-    joint = any_gimbal(edit rng)
+    joint = any_gimbal_with(edit rng, 1)
     middle = 180.0 * F64(rng.below(2)) + 149.98 * rng.float() - 74.99
     pose = joint.order.angles(any_angle(edit rng), middle, any_angle(edit rng))
-    previous = any_angles(edit rng)
-    fit = joint.pose(pose, previous)
-    (plain, others) = (joint.limits.clamp(fit.wanted), joint.clamp_other(fit.wanted, previous))
-    asked = matrix(pose, joint.order)
-    miss = matrix(plain, joint.order).degrees_from(asked)
-    is_barred = is_evasion(joint.model(), other_spelling(joint.model(), fit.wanted), previous)
-    if fit.angles == plain {
-      gains_little =
-        others.any(other => matrix(other, joint.order).degrees_from(asked) > miss / 2.0 - 1e-4)
-      expect is_barred or miss < 5.0001 or gains_little
-    } else {
-      expect not is_barred and miss > 4.9999 and others.any(other => is_near(fit.angles, other))
-      expect matrix(fit.angles, joint.order).degrees_from(asked) < miss / 2.0 + 1e-4
-    }
+    fit = joint.pose(pose, any_angles(edit rng))
+    expect fit.angles == joint.limits.clamp(fit.wanted)
   }
 }
 
 test "near gimbal lock, sharing is never further from the pose than plain clamping" (seed: Int) {
   var rng = random.new(seed)
   for _ in 0..40 {
-    joint = any_gimbal(edit rng)
+    joint = any_gimbal_with(edit rng, 1)
     (order, gap) = (joint.order, [0.0, 2.0, 30.0][rng.below(3)] * (rng.float() - 0.5))
     middle = 180.0 * F64(rng.below(2)) - 90.0 + gap
     pose = order.angles(any_angle(edit rng), middle, any_angle(edit rng))
-    previous = any_angles(edit rng)
-    fit = joint.pose(pose, previous)
-    (plain, others) = (joint.limits.clamp(fit.wanted), joint.clamp_other(fit.wanted, previous))
-    ended = fit.angles.about(order.middle)
-    expect ended == plain.about(order.middle)
-      or others.any(other => ended.is_near(other.about(order.middle), 1e-9))
-
-    // The share suits the middle angle that was wanted. At another, either way may be nearer.
-    if joint.hit_axes(fit.wanted).has(order.middle) { continue }
+    fit = joint.pose(pose, any_angles(edit rng))
+    plain = joint.limits.clamp(fit.wanted)
+    expect fit.angles.about(order.middle) == plain.about(order.middle)
 
     error = matrix(fit.angles, order).degrees_from(matrix(pose, order))
     expect error < matrix(plain, order).degrees_from(matrix(pose, order)) + 1e-4
@@ -464,14 +464,6 @@ test "no joint twitches when a pose that it can hold in gimbal lock wobbles" (se
   }
 }
 
-// Returns a joint with limits on two or three axes.
-fn any_tight_gimbal(edit rng: Rng) -> Gimbal {
-  loop {
-    joint = any_gimbal(edit rng)
-    if limit_count(joint.limits) >= 2 { return joint }
-  }
-}
-
 // Half of these are just outside the limits or beside gimbal lock, where small errors show.
 fn Gimbal.any_request(self, edit rng: Rng) -> Angles {
   pose = any_angles(edit rng)
@@ -494,7 +486,7 @@ test "with two or three limits, no pose within them is nearer than the one that'
 ) {
   var rng = random.new(seed)
   for _ in 0..5 {
-    joint = any_tight_gimbal(edit rng)
+    joint = any_gimbal_with(edit rng, 2 + rng.below(2))
     (pose, previous) = (joint.any_request(edit rng), any_angles(edit rng))
     asked = matrix(pose, joint.order)
     (converted, copied) = (joint.pose(pose, previous), joint.fit_written(pose, previous))

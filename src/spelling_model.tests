@@ -63,7 +63,7 @@ fn is_locked(joint: Joint, angles: Angles) -> Bool {
   cos(angles.about(joint.order.middle)).abs() < 1e-7
 }
 
-pub fn other_spelling(joint: Joint, angles: Angles) -> Angles {
+fn other_spelling(joint: Joint, angles: Angles) -> Angles {
   order = joint.order
   (first, middle, last) =
     (angles.about(order.first), angles.about(order.middle), angles.about(order.last))
@@ -86,7 +86,7 @@ fn rivals(joint: Joint, angles: Angles, previous: Angles) -> List<Angles> {
   List.filled_by(72, i => order.angles(first + 5.0 * F64(i), middle, last + sign * F64(i)))
 }
 
-pub fn best_windings(limits: Limits, angles: Angles, previous: Angles) -> Angles {
+fn best_windings(limits: Limits, angles: Angles, previous: Angles) -> Angles {
   Angles {
     x: best_winding(limits.x, angles.x, previous.x),
     y: best_winding(limits.y, angles.y, previous.y),

@@ -2,7 +2,9 @@
 import random { Rng }
 import retarget { Angles, Axis, Frame, Joint, Limits, Order, Range, Skeleton, tolerance, transfer }
 import ../src/model { Matrix, identity, matrix }
-import ../src/spelling_model { better_spelling, has_spelling_further_in, total_outside }
+import ../src/spelling_model {
+  better_spelling, has_spelling_further_in, limit_count, total_outside,
+}
 
 // Half of these are multiples of 45 degrees, so that gimbal lock and the ends of ranges come up.
 fn any_angle(edit rng: Rng) -> F64 {
@@ -200,11 +202,21 @@ test "between the same joints, angles near a limit are only clamped, not respell
 
       // Near gimbal lock, each outer axis may take up the other's half degree. If its range is
       // about a full turn or more, that can carry it around to the other end.
-      is_near_lock = given.about(joint.order.middle).to_radians().cos().abs() < 0.26
+      from_lock = given.about(joint.order.middle).to_radians().cos()
+      is_near_lock = from_lock.abs() < 0.26
+
+      // The nearest pose may be across gimbal lock, or anywhere along it. Elsewhere, the outer axes
+      // can move about four times as far as the rotation does.
+      takes_nearest = limit_count(joint.limits) >= 2 and total_outside(joint.limits, given) > 1e-5
+      is_across = from_lock * angles.about(joint.order.middle).to_radians().cos() < 0.0
+      if takes_nearest and (is_near_lock or is_across) { continue }
+
+      most = if takes_nearest { 4.0 * error + 0.5 } else { 1.0 }
       for axis in Axis.all {
         moved = (angles.about(axis) - plain.about(axis)).abs()
         is_wide = joint.limits.about(axis) is some(range) and range.high - range.low > 358.0
-        expect moved < 1.0 + tolerance or (is_near_lock and is_wide and moved.is_near(360.0, 2.0))
+        may_go_around = is_wide and (is_near_lock or takes_nearest)
+        expect moved < most + tolerance or (may_go_around and moved.is_near(360.0, most + 1.0))
       }
     }
   }
