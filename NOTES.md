@@ -45,8 +45,9 @@ None.
   smallest turn from the wanted rotation, to within the tolerance. That may move an axis that passed
   no limit, even between identical skeletons. The hit still holds the wanted spelling and its axes.
 - Among equally near poses, it takes the one whose angles are nearest to the frame before (or to the
-  rest pose, in the first frame), by the sum of their differences. Two poses whose turns from the
-  wanted rotation are within 0.00001 degrees of each other are equals.
+  rest pose, in the first frame), by the sum of their differences. Two axes that could split a move
+  in any way share it evenly, as far as their ranges let them. Poses whose turns from the wanted
+  rotation differ by 0.00001 degrees or less are equals, unless an axis of one could still go nearer.
 - An axis with room for whole turns takes those that bring it nearest to the frame before.
 - If two joints have the same order and rest rotation, from their parents and from the world, angles
   that are within the limits are copied exactly as they were written. Others are clamped as they

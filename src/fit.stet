@@ -49,7 +49,10 @@ pub fn Gimbal.fit(self, rotation: Rotation, previous: Angles) -> Fit {
     @choose(@wind(plain, previous), @wind(@flip(plain), previous), previous)
   }
 
-  Fit { angles: @clamp(wanted, previous, anchor: previous), wanted }
+  if not @takes_nearest(wanted) { return Fit { angles: @clamp(wanted), wanted } }
+
+  // Beside gimbal lock, `wanted` shifts a little with `previous`, which could flip a held pose.
+  Fit { angles: @nearest_pose(plain, previous, anchor: previous), wanted }
 }
 
 // Fits angles that are already written for this joint. The animator's own numbers are kept, unless
@@ -63,7 +66,8 @@ pub fn Gimbal.fit_written(self, given: Angles, previous: Angles) -> Fit {
   claim if passed_axes(@limits, given).is_empty() { identical(result.wanted, given) }
 
   wanted = if @hit_axes(given).is_empty() { given } else { @respell(given, previous) }
-  Fit { angles: @clamp(wanted, previous, anchor: written_anchor(wanted, previous)), wanted }
+  if not @takes_nearest(wanted) { return Fit { angles: @clamp(wanted), wanted } }
+  Fit { angles: @nearest_pose(given, previous, anchor: written_anchor(wanted, previous)), wanted }
 }
 
 // Returns what a copied joint's clamped angles are wound toward. It leans from the written angles
@@ -86,13 +90,15 @@ fn Gimbal.respell(self, given: Angles, previous: Angles) -> Angles {
 }
 
 // A joint with just one limit doesn't take the nearest pose, which could be one that's turned over.
-fn Gimbal.clamp(self, wanted: Angles, previous: Angles, anchor: Angles) -> Angles {
+fn Gimbal.takes_nearest(self, wanted: Angles) -> Bool {
+  not @hit_axes(wanted).is_empty() and @free_axes().size < 2
+}
+
+fn Gimbal.clamp(self, wanted: Angles) -> Angles {
   claim @limits.allows(result)
   claim if passed_axes(@limits, wanted).is_empty() { is_trimmed(@limits, wanted, result) }
 
-  if @hit_axes(wanted).is_empty() { return @limits.clamp(wanted) }
-  if @free_axes().size >= 2 { return @limits.clamp(@share_overshoot(wanted)) }
-  @nearest_pose(wanted, previous, anchor)
+  @limits.clamp(@share_overshoot(wanted))
 }
 
 fn Gimbal.free_axes(self) -> List<Axis> { Axis.all.filter(axis => is_free(@limits.about(axis))) }
@@ -185,7 +191,7 @@ fn Gimbal.stops(self, axis: Axis, previous: Angles) -> List<F64> {
 // That fades out toward the edge of the zone, so that a joint doesn't jump as it enters.
 fn Gimbal.share_overshoot(self, angles: Angles) -> Angles {
   distance = @degrees_from_lock(angles) / lock_zone
-  if distance >= 1.0 { return angles }
+  if distance >= 1.0 or @hit_axes(angles).is_empty() { return angles }
 
   share = (1.0 - distance * distance) * @lock_sign(angles)
   (first_limit, last_limit) = (@limits.about(@order.first), @limits.about(@order.last))

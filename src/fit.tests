@@ -1,8 +1,8 @@
 import random { Rng }
 import ./model { is_near, matrix }
-import ./nearest_model { least_miss }
+import ./nearest_model { grid, least_miss }
 import ./skeleton { Joint }
-import ./spelling_model { better_spelling, is_evasion, limit_count }
+import ./spelling_model { best_windings, better_spelling, distance, is_evasion, limit_count }
 
 const rest = Angles {}
 
@@ -494,4 +494,54 @@ test "with two or three limits, no pose within them is nearer than the one that'
     expect matrix(converted.angles, joint.order).degrees_from(asked) < least + 1e-4
     expect matrix(copied.angles, joint.order).degrees_from(asked) < least + 1e-4
   }
+}
+
+fn round_angles(edit rng: Rng, step: F64) -> Angles {
+  [x, y, z] = List.filled_by(3, _ => step * F64(rng.below(9) - 4)) else panic("there are three")
+  Angles { x, y, z }
+}
+
+fn round_range(edit rng: Rng) -> Range {
+  low = 90.0 * F64(rng.below(5) - 2) - 30.0 * F64(rng.below(2))
+  Range(low, low + 30.0 * F64(max(rng.below(14) - 2, 0)))
+}
+
+// With such round numbers, whole lines of poses are often equally near, and they cross the grid.
+test "among equally near poses, none is nearer to the frame before" (seed: Int) {
+  var rng = random.new(seed)
+  for _ in 0..20 {
+    order = Order.all[rng.below(6)]
+    free = rng.below(5)
+    open = [none, some(Range(-180.0, 180.0)), some(Range(-90.0, 360.0))][rng.below(3)]
+    ranges = List.filled_by(3, at => if at == free { open } else { some(round_range(edit rng)) })
+    joint = gimbal(order, Limits { x: ranges[0], y: ranges[1], z: ranges[2] })
+    (pose, previous) = (round_angles(edit rng, 90.0), round_angles(edit rng, 30.0))
+    (asked, angles) = (matrix(pose, order), joint.pose(pose, previous).angles)
+    miss = matrix(angles, order).degrees_from(asked)
+    for rival in grid(joint.limits) {
+      if matrix(rival, order).degrees_from(asked) > miss + 5e-6 { continue }
+      wound = best_windings(joint.limits, rival, previous)
+      expect distance(angles, previous) < distance(wound, previous) + 1e-4
+    }
+  }
+}
+
+test "a pose that's held past two or three limits doesn't flicker" (seed: Int) {
+  var rng = random.new(seed)
+  for _ in 0..20 {
+    joint = any_gimbal_with(edit rng, 2 + rng.below(2))
+    (pose, previous) = (joint.any_request(edit rng), any_angles(edit rng))
+    (converted, copied) = (joint.pose(pose, previous), joint.fit_written(pose, previous))
+    if joint.hit_axes(converted.wanted) == [] { continue }
+
+    expect joint.pose(pose, converted.angles).angles == converted.angles
+    expect joint.fit_written(pose, copied.angles).angles == copied.angles
+  }
+}
+
+test "a pose that's held within rounding of gimbal lock doesn't flip by half a turn" {
+  joint = gimbal(:xyz, Limits { y: Range(-180.0, -174.0), z: Range(-25.0, 205.0) })
+  pose = Angles { x: 150.0, y: -89.999992, z: 98.0 }
+  first = joint.pose(pose, Angles { x: -90.0, y: 150.0, z: 150.0 }).angles
+  expect joint.pose(pose, first).angles == first
 }

@@ -1,28 +1,32 @@
 // A plain search for the pose within a joint's limits that's nearest to a rotation. It only tries
 // poses and measures their matrices, and calls nothing in fit.stet.
-import ./euler { Angles, Axis, Order }
+import ./euler { Angles, Order }
 import ./limits { Limits, Range }
 import ./model { Matrix, matrix }
 
 // Returns the fewest degrees from `asked` that it can find, by walking downhill from `hint` and
 // from the best few poses of a grid.
 pub fn least_miss(order: Order, limits: Limits, asked: Matrix, hint: Angles) -> F64 {
-  var grid = List<(F64, Angles)>()
-  for x in marks(limits.x) {
-    for y in marks(limits.y) {
-      for z in marks(limits.z) {
-        grid.push((matrix(Angles { x, y, z }, order).degrees_from(asked), Angles { x, y, z }))
-      }
-    }
-  }
-
-  grid.sort_by(entry => entry.0)
+  var scored = grid(limits).map(pose => (matrix(pose, order).degrees_from(asked), pose))
+  scored.sort_by(entry => entry.0)
   var least = walk_downhill(order, limits, asked, hint)
-  for (_, start) in grid.first_items(3) {
+  for (_, start) in scored.first_items(3) {
     least = min(least, walk_downhill(order, limits, asked, start))
   }
 
   least
+}
+
+// Returns poses all over the limits.
+pub fn grid(limits: Limits) -> List<Angles> {
+  var poses = List<Angles>()
+  for x in marks(limits.x) {
+    for y in marks(limits.y) {
+      for z in marks(limits.z) { poses.push(Angles { x, y, z }) }
+    }
+  }
+
+  poses
 }
 
 // Returns angles that are at most 30 degrees apart, over a range or over one turn of it.

@@ -86,7 +86,7 @@ fn rivals(joint: Joint, angles: Angles, previous: Angles) -> List<Angles> {
   List.filled_by(72, i => order.angles(first + 5.0 * F64(i), middle, last + sign * F64(i)))
 }
 
-fn best_windings(limits: Limits, angles: Angles, previous: Angles) -> Angles {
+pub fn best_windings(limits: Limits, angles: Angles, previous: Angles) -> Angles {
   Angles {
     x: best_winding(limits.x, angles.x, previous.x),
     y: best_winding(limits.y, angles.y, previous.y),
@@ -111,6 +111,6 @@ pub fn total_outside(limits: Limits, angles: Angles) -> F64 {
   outside(limits.x, angles.x) + outside(limits.y, angles.y) + outside(limits.z, angles.z)
 }
 
-fn distance(a: Angles, b: Angles) -> F64 {
+pub fn distance(a: Angles, b: Angles) -> F64 {
   (a.x - b.x).abs() + (a.y - b.y).abs() + (a.z - b.z).abs()
 }

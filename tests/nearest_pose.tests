@@ -79,3 +79,29 @@ test "a knee with one limit still stops at it, though it could reach the pose by
   clip = carry(:zxy, :xyz, knee(none, none), [Angles { x: -40.0 }])
   expect poses_of(clip) == [Angles {}] and hits_of(clip) == ["0 [x]"]
 }
+
+test "noise of a millionth of a degree doesn't flip a hinge between its ends" {
+  limits = Limits { x: around_zero(30.0), y: around_zero(0.0), z: around_zero(0.0) }
+  clip = carry(:zxy, :xyz, limits, [100.0, 180.000001, 179.999999].map(x => Angles { x }))
+  expect poses_of(clip) == List.filled(3, Angles { x: 30.0 })
+}
+
+test "a hinge stays where it was if all of its range is equally far" {
+  hinge = knee(around_zero(0.0), around_zero(0.0))
+  clip = carry(:xyz, :zxy, hinge, [Angles { x: 40.0 }, Angles { y: 180.0 }])
+  expect poses_of(clip) == [Angles { x: 40.0 }, Angles { x: 40.0 }]
+}
+
+test "if only the sum of two axes matters, they share its change since the frame before" {
+  limits = Limits { x: around_zero(30.0), y: around_zero(80.0) }
+  poses = [xyz(10.0, 70.0, 20.0), xyz(0.0, 90.0, 30.0), xyz(0.0, 90.0, 38.0), xyz(0.0, 90.0, 98.0)]
+  expect poses_of(carry(:xyz, :xyz, limits, poses))[1..]
+    == [xyz(10.0, 80.0, 20.0), xyz(14.0, 80.0, 24.0), xyz(30.0, 80.0, 68.0)]
+}
+
+// So close to the nearest pose, the frame before and the end of the range are almost as near.
+test "a clamped joint that creeps away from the end of its range doesn't move in steps" {
+  poses = List.filled_by(20, at => xyz(F64(at) / 1e3, 0.0, 10.0))
+  clip = carry(:xyz, :zxy, knee(around_zero(0.0), around_zero(0.0)), poses)
+  expect poses_of(clip) == poses.map(pose => Angles { x: pose.x })
+}
