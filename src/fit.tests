@@ -545,3 +545,20 @@ test "a pose that's held within rounding of gimbal lock doesn't flip by half a t
   first = joint.pose(pose, Angles { x: -90.0, y: 150.0, z: 150.0 }).angles
   expect joint.pose(pose, first).angles == first
 }
+
+test "the nearest pose keeps the whole turns of the frame before, or those written" (seed: Int) {
+  var rng = random.new(seed)
+  for _ in 0..20 {
+    joint = any_gimbal_with(edit rng, 2)
+    axis = Axis.all.first_where(axis => joint.limits.about(axis) is none) else continue
+    pose = turn(joint.any_request(edit rng), axis, 360.0 * F64(rng.below(9) - 4))
+    previous = turn(any_angles(edit rng), axis, 360.0 * F64(rng.below(9) - 4))
+    (converted, copied) = (joint.pose(pose, previous), joint.fit_written(pose, previous))
+    expect (converted.angles.about(axis) - previous.about(axis)).abs() < 180.0001
+
+    (angle, written, before) =
+      (copied.angles.about(axis), copied.wanted.about(axis), previous.about(axis))
+    is_toward_previous = (angle - written) * (before - written) > 0.0
+    expect (angle - written).abs() < if is_toward_previous { 225.0001 } else { 180.0001 }
+  }
+}

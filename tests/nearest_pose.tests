@@ -105,3 +105,29 @@ test "a clamped joint that creeps away from the end of its range doesn't move in
   clip = carry(:xyz, :zxy, knee(around_zero(0.0), around_zero(0.0)), poses)
   expect poses_of(clip) == poses.map(pose => Angles { x: pose.x })
 }
+
+test "a copied axis keeps its whole turns from the first frame, even if it takes up a lot" {
+  limits = Limits { x: around_zero(10.0), y: around_zero(90.0) }
+  z = each(200.0, -520.0, 1e8)
+  [pose] = poses_of(carry(:xyz, :xyz, limits, [xyz(80.0, 89.0, z)])) else panic("one frame")
+  expect pose.z.is_near(z + 70.0, 0.1)
+}
+
+test "a copied axis that's moved by about half a turn stays on the side of the frame before" {
+  limits = Limits { x: around_zero(100.0), y: around_zero(90.0) }
+  z = each(100.0, -260.0)
+  poses = poses_of(carry(:xyz, :xyz, limits, [xyz(-100.0, 85.0, z), xyz(70.0, 95.0, -70.0)]))
+  expect poses[1].z.is_near(z, 0.1)
+}
+
+test "the nearest pose is as exact at the largest angles" {
+  turns = each(1.0, -1.0) * 999_999_720.0
+  limits = Limits {
+    x: Range(turns - 70.0, turns + 70.0),
+    y: Range(turns - 110.0, turns + 45.0),
+    z: Range(turns - 90.0, turns + 80.0),
+  }
+
+  Angles { x, y, z } = carry(:zyx, :xzy, limits, [xyz(turns - 49.0, 79.0, 66.0)]).frames[0][0]
+  expect rounded(xyz(x - turns, y - turns, z - turns)) == xyz(-70.0, 8.642, 80.0)
+}
