@@ -56,12 +56,21 @@ frame.
 - **Rest maps to rest.** A target joint turns from its rest pose by the same amount as its source,
   and about the same line in the world with both skeletons at rest. So both should face the same
   way, in a like stance. A T-pose's level arm becomes an A-pose's lowered one.
+- **A joint with limits on two or three axes is clamped to the nearest pose that it can reach,** as
+  the angle between two rotations. That may move an axis that passed no limit. Among equally near
+  poses, it takes the one whose angles are nearest to the frame before. A joint with one limit is
+  clamped on that axis.
 - **One source joint may drive several target joints.** The source's own limits aren't used.
 - **The tolerance is 0.0001 degrees** (`tolerance`), as the angle between two rotations.
 
-A clip of 100 joints and 100,000 frames takes about 4 seconds on one core.
+A clip of 100 joints and 100,000 frames takes about 4 seconds on one core. Finding a nearest pose
+adds about a second for every 100,000 hits.
 
 ## Limits of the package
+- **A clamped joint can still jump when its source is far outside the limits,** between two poses
+  that are about equally near. A hinge from -30 to 30 changes ends as its source passes 180. Its
+  angles can also jump while its rotation hardly does, near gimbal lock or where the limits allow
+  both ways to spell a pose. So look over the frames that have hits.
 - **A joint with a limit on one axis may only turn both other axes over smoothly,** by up to 45
   degrees a frame, since the input can't tell a jump to such a pose from a knee that bends backward.
   So an XYZ shoulder with only x limited, from 0 to 60, is clamped if a clip starts at (40, 100, 100)
@@ -102,9 +111,13 @@ These hold for every call that returns.
   tested that a pose which the joint can reach isn't reported as a hit, and that smooth motion
   within the limits gives smooth curves. NOTES.md gives the rules, with exceptions for a joint that
   has a limit on just one axis.
-- **Which pose a joint with a hit ends up in,** beyond its being within the limits. That includes
-  how the outer axes share their overshoot near gimbal lock. It isn't always the nearest pose, and
-  a clamped joint can jump between frames, so look over the frames that have hits.
+- **That a clamped joint with two or three limits takes the nearest pose,** on random joints against
+  a plain search with matrices, which finds none that's nearer by more than the tolerance. The
+  choice among equally near poses, and their whole turns, are only tested too. What's proved of
+  that pose is just that it's within the limits.
+- **Which pose a clamped joint with one limit ends up in,** beyond its being within that limit. That
+  includes how the outer axes share their overshoot near gimbal lock.
 - That the same joints give back the same angles when they're listed in another order.
 - Which error a bad input gets, and which joint or frame it names.
-- A clip of 100 joints and 100,000 frames, by test/long_clip.stet.
+- A clip of 100 joints and 100,000 frames, by test/long_clip.stet, and one with 200,000 hits, by
+  test/clamped_clip.stet.
