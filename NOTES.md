@@ -47,7 +47,7 @@ None.
 - Among equally near poses, it takes the one whose angles are nearest to the frame before (or to the
   rest pose, in the first frame), by the sum of their differences. Two axes that could split a move
   in any way share it evenly, as far as their ranges let them. Poses whose turns from the wanted
-  rotation differ by 0.00001 degrees or less are equals, unless an axis of one could still go nearer.
+  rotation differ by 0.00001 degrees or less are equals, unless an axis could still go nearer.
 - An axis with room for whole turns takes those that bring it nearest to the frame before.
 - If two joints have the same order and rest rotation, from their parents and from the world, angles
   that are within the limits are copied exactly as they were written. Others are clamped as they

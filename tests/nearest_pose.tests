@@ -131,3 +131,10 @@ test "the nearest pose is as exact at the largest angles" {
   Angles { x, y, z } = carry(:zyx, :xzy, limits, [xyz(turns - 49.0, 79.0, 66.0)]).frames[0][0]
   expect rounded(xyz(x - turns, y - turns, z - turns)) == xyz(-70.0, 8.642, 80.0)
 }
+
+test "a hinge stops exactly at the end of its range, even coming from the other end" {
+  (low, high) = (-10.0 - 0.1 * F64(each(0..10)), 200.0 + 0.1 * F64(each(0..10)))
+  limits = Limits { x: Range(low, high), y: around_zero(0.0), z: around_zero(0.0) }
+  clip = carry(:zxy, :xyz, limits, [-20.0, 210.0, -20.0].map(x => Angles { x }))
+  expect clip.frames.map(frame => frame[0].x) == [low, high, low]
+}
