@@ -1,27 +1,37 @@
 # Notes
 
 ## Open questions
-None.
+- Should a pinned joint that's otherwise copied keep the whole turns that it was written with, while
+  it makes up for clamping? Today it takes the spelling nearest to the frame before, like any angles
+  that are worked out. So if a clip starts with the knee clamped, a foot that's written at 370 is
+  near 10, and goes to 370 once the knee is free. Its rotation doesn't jump.
 
 ## Rules that must always hold
 1. No joint is ever posed outside its limits. Clamping an angle gives a value inside the range.
 2. Every target joint either follows the source joint that I mapped to it or stays at its rest
    pose, and the report says which.
-3. A mapped joint turns away from its rest pose as its source joint does, whatever their rest
-   rotations and Euler orders are.
-4. If a limit changed my motion, the report names the joint and the frame. It names no others.
-5. Between identical skeletons, motion that's within the limits comes back as it went in.
+3. In the plain transfer, a mapped joint turns away from its rest pose as its source joint does,
+   whatever their rest rotations and Euler orders are.
+4. If a joint's own limit changed my motion, the report names the joint and the frame. It names no
+   others.
+5. Between identical skeletons, motion that's within the limits comes back as it went in. In a
+   lined-up transfer, that takes equal stances, every joint mapped to itself and a frame that's
+   wholly within the limits, which then comes back exactly, with or without pins.
 6. An Euler order's name means one order, and that order prints as the same name.
 7. If a joint with limits on two or three axes is clamped, no pose within its limits is nearer to
    what I asked for.
+8. In a lined-up transfer, a mapped joint meets its aim unless it or a joint above it has a hit in
+   that frame. A pinned joint meets it unless it has a hit itself. The tolerance is allowed once for
+   each joint from the root down. The aim is to have the same turn as its source: the rotation about
+   the world's axes from how a joint faces in its skeleton's stance to how it faces in the frame.
 
 ## Other rules
 - The tolerance that SPEC.md speaks of is 0.0001 degrees.
 - Between identical skeletons, the limits win, and the hit is reported.
 - A name map is refused if it leaves out a target joint that rests outside its own limits. A mapped
   joint may rest outside them.
-- An unmapped source joint's motion is left out, and doesn't pass to its children. The report names
-  the joint.
+- In the plain transfer, an unmapped source joint's motion is left out, and doesn't pass to its
+  children. The report names the joint.
 - Only a range of 360 degrees or more counts as no limit, so very wide limits on a knee's other axes
   can let it bend backward.
 - A rotation can be spelled by several sets of angles. The one that passes the limits least is used,
@@ -56,3 +66,21 @@ None.
   way around, toward the frame before.
 - Orders that repeat an axis, such as ZXZ, aren't accepted, since limits and angles are per axis.
 - A name map may repeat a pair, but may not give one target joint two sources.
+
+## Other rules of the lined-up transfer
+- A joint that a stance doesn't name stands at rest. A stance may be outside the limits.
+- An unmapped target joint stays at rest, even if the stance moves it.
+- An unmapped source joint with a mapped joint somewhere below it is reported as carried, in the
+  skeleton's order. Only the other unmapped ones are unused.
+- A joint that isn't pinned wants the rotation from its parent that it would have if no joint had
+  limits. A pinned one wants the rotation that meets its aim from where its parent really ended up.
+  It makes up for hits above it, and not for rounding.
+- What a joint wants is spelled, clamped and reported by the rules above, which measure from rest
+  and not from the stance.
+- Two joints that the plain transfer would copy between are only copied if the target always wants
+  its source's own rotation. They and their parents have to face the same way when the source is in
+  its stance, and the nearest mapped joint above the target has to follow the source's parent (or,
+  for a root, there's none). A pinned joint isn't copied while it makes up for a hit.
+- A stance is refused if it names an unknown joint, has an angle that a frame couldn't have, or
+  gives a joint two different sets of angles, even two that spell one rotation. A pin is refused on
+  an unknown or unmapped joint. Exact repeats are harmless.
