@@ -39,6 +39,10 @@ pub type Skeleton {
   internal readonly named: NamedIdMap<Text, Joint>,
   // Each joint's rest rotation from the world, in the order of the joints.
   world_rests: List<Rotation>,
+  // The position of each joint's parent.
+  internal readonly parents: List<Size?>,
+  // The joints' positions, with each parent before its children.
+  internal readonly top_down: List<Size>,
 }
   claim @world_rests.size == @named.by_id.values.size
   claim are_world_rests(@world_rests, @named.by_id.values)
@@ -67,8 +71,13 @@ pub fn Skeleton.new(joints: [Joint]) -> Skeleton fails SkeletonError {
     if named.add(joint.name, joint) is none { fail :duplicate_name(joint.name) }
   }
 
-  world_rests = compose_rests(named.by_id, link_parents(named))
-  Skeleton { named, world_rests }
+  links = link_parents(named)
+  (world_rests, top_down) = compose_rests(named.by_id, links)
+  parents = List.filled_by(joints.size, at => {
+    links.owner_of(named.by_id.id_at(at)).map(id => named.by_id.position_of(id))
+  })
+
+  Skeleton { named, world_rests, parents, top_down }
 }
 
 // Returns the joints in the order that they were given, which is also the order of a frame.
@@ -92,6 +101,19 @@ internal fn Skeleton.world_rest(self, position: Size) -> Rotation {
   @world_rests[position]
 }
 
+// Returns how each joint faces in a pose, as its rotation from the world.
+internal fn Skeleton.facings(self, pose: [Angles]) -> List<Rotation> {
+  require pose.size == @joints().size
+
+  var facings = List<Rotation>.filled(pose.size, space.Quat.identity())
+  for at in @top_down {
+    own = euler.to_rotation(pose[at], @joints()[at].order)
+    facings[at] = if @parents[at] is some(parent) { facings[parent].times(own) } else { own }
+  }
+
+  facings
+}
+
 fn link_parents(named: NamedIdMap<Text, Joint>) -> Groups<Joint, Joint> fails SkeletonError {
   proved require finds_by_name(named)
   claim succeeds == has_every_parent(named.by_id.values)
@@ -112,17 +134,21 @@ fn link_parents(named: NamedIdMap<Text, Joint>) -> Groups<Joint, Joint> fails Sk
 }
 
 // Works out each joint's rest rotation from the world. It climbs to the nearest ancestor that's
-// done and comes back down, with no recursion, so a chain can be any length.
-fn compose_rests(joints: IdMap<Joint>, parents: Groups<Joint, Joint>) -> List<Rotation>
-    fails SkeletonError {
+// done and comes back down, with no recursion, so a chain can be any length. It also returns the
+// joints' positions in the order that they were done.
+fn compose_rests(
+  joints: IdMap<Joint>,
+  parents: Groups<Joint, Joint>,
+) -> (List<Rotation>, List<Size>) fails SkeletonError {
   proved require parents.joins(joints, joints), links_parents(parents, joints, joints.values.size)
   claim succeeds == has_no_loop(joints.values)
   claim if succeeds {
-    result.size == joints.values.size and are_world_rests(result, joints.values)
+    result.0.size == joints.values.size and are_world_rests(result.0, joints.values)
   }
 
   spec all = joints.values
   var world_rests = Map<Id<Joint>, Rotation>(), in_order = List<Rotation>()
+  var top_down = List<Size>()
   for position in 0..joints.size() {
     invariant in_order.size == position and are_world_rests(in_order, all)
     invariant are_done(joints, world_rests)
@@ -158,6 +184,7 @@ fn compose_rests(joints: IdMap<Joint>, parents: Groups<Joint, Joint>) -> List<Ro
 
       rotation = rotation.times(joints.at(link).rest_rotation())
       world_rests[link] = rotation
+      top_down.push(joints.position_of(link))
     }
 
     proof pigeonhole(world_rests.keys(), key => key, joints.ids())
@@ -166,7 +193,7 @@ fn compose_rests(joints: IdMap<Joint>, parents: Groups<Joint, Joint>) -> List<Ro
     in_order.push(rotation)
   }
 
-  in_order
+  (in_order, top_down)
 }
 
 internal fn Joint.rest_rotation(self) -> Rotation { euler.to_rotation(@rest, @order) }

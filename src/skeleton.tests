@@ -25,6 +25,13 @@ test "joints keep their order, and may come before their parents" {
   expect is_near(arm.world_angles("prop"), Angles {})
 }
 
+test "a joint faces as it and the joints above it are posed" {
+  arm = Skeleton([joint("hand", "elbow"), joint("shoulder"), joint("elbow", "shoulder")])
+  expect arm.parents == [2, none, 1] and arm.top_down == [1, 2, 0]
+  facings = arm.facings([Angles { z: 30.0 }, Angles { x: 10.0 }, Angles { y: 20.0 }])
+  expect is_near(euler.from_rotation(facings[0], :xyz), Angles { x: 10.0, y: 20.0, z: 30.0 })
+}
+
 expect Skeleton([]).joints().is_empty()
 
 test "joints that aren't a tree are refused" {
@@ -69,12 +76,15 @@ test "every way to link four joints gives the right rests, or blames a joint tha
       continue
     }
 
-    for each in joints {
+    expect skeleton.top_down.sorted() == [0, 1, 2, 3]
+    facings = skeleton.facings(skeleton.rest_pose())
+    for at, each in joints {
       line = lineage(joints, each.name)
       expect line.last()?.parent is none
       var world = identity
       for link in reverse line { world = world.times(matrix(link.rest, link.order)) }
       expect matrix(skeleton.world_angles(each.name), :xyz).degrees_from(world) < 1e-9
+      expect matrix(euler.from_rotation(facings[at], :xyz), :xyz).degrees_from(world) < 1e-9
     }
   }
 }
