@@ -5,11 +5,14 @@
 
 pub module
 
+part lined_up
+
 must only panic explicitly
 
 import ./src/euler
 import ./src/fit { Fit, Gimbal }
 import ./src/limits
+import ./src/line_up { LineUp }
 import ./src/mapping { Mapping }
 import ./src/name_map
 import ./src/skeleton

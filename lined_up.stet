@@ -1,0 +1,55 @@
+// Moves a clip between two characters that are built differently, by how their joints face in the
+// world.
+
+part of retarget
+
+pub data LinedUpClip { frames: List<Frame>, report: LinedUpReport }
+
+pub data LinedUpReport {
+  // One for each target joint, in the skeleton's order.
+  joints: List<JointReport>,
+  // The source joints that no target joint follows.
+  unused_sources: List<Text>,
+  // In order of frame, and then of joint.
+  hits: List<LimitHit>,
+}
+
+// Retargets frames so that each mapped joint has the same turn as its source. A joint's turn is its
+// rotation about the world's axes since the rest pose, including that of the joints above it.
+pub fn transfer_lined_up(
+  source: Skeleton,
+  target: Skeleton,
+  names: [(Text, Text)],
+  frames: [Frame],
+) -> LinedUpClip fails NameMapError | FrameError {
+  sources = name_map.resolve(source, target, names)
+  plan = LineUp(source, target, sources)
+
+  var output = List<Frame>(), hits = List<LimitHit>()
+  rest_pose = target.rest_pose()
+  for number, frame in frames {
+    check_frame(source, number, frame)
+    fits = plan.fit_frame(frame, output.last() else rest_pose)
+    add_hits(target, number, fits, edit hits)
+    output.push(fits.map(each => each.angles))
+  }
+
+  report = LinedUpReport {
+    joints: report_joints(source, target, sources),
+    unused_sources: unused_sources(source, sources),
+    hits,
+  }
+
+  LinedUpClip { frames: output, report }
+}
+
+fn add_hits(target: Skeleton, number: Size, fits: [Fit], edit hits: List<LimitHit>) {
+  for to, joint in target.joints() {
+    gimbal = Gimbal { order: joint.order, rest: joint.rest, limits: joint.limits }
+    wanted = fits[to].wanted
+    axes = gimbal.hit_axes(wanted)
+    if not axes.is_empty() {
+      hits.push(LimitHit { frame: number, joint: joint.name, axes, wanted })
+    }
+  }
+}
