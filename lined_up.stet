@@ -8,7 +8,10 @@ pub data LinedUpClip { frames: List<Frame>, report: LinedUpReport }
 pub data LinedUpReport {
   // One for each target joint, in the skeleton's order.
   joints: List<JointReport>,
-  // The source joints that no target joint follows.
+  // The unmapped source joints that have a mapped joint somewhere below, in the skeleton's order.
+  // Their motion is carried to it.
+  carried_sources: List<Text>,
+  // The other unmapped source joints. Their motion is left out.
   unused_sources: List<Text>,
   // In order of frame, and then of joint.
   hits: List<LimitHit>,
@@ -34,9 +37,11 @@ pub fn transfer_lined_up(
     output.push(fits.map(each => each.angles))
   }
 
+  (carried, unused) = split_unmapped(source, sources)
   report = LinedUpReport {
     joints: report_joints(source, target, sources),
-    unused_sources: unused_sources(source, sources),
+    carried_sources: carried,
+    unused_sources: unused,
     hits,
   }
 
@@ -52,4 +57,18 @@ fn add_hits(target: Skeleton, number: Size, fits: [Fit], edit hits: List<LimitHi
       hits.push(LimitHit { frame: number, joint: joint.name, axes, wanted })
     }
   }
+}
+
+// Returns the names of the carried source joints, and then of the unused ones.
+fn split_unmapped(source: Skeleton, sources: [Size?]) -> (List<Text>, List<Text>) {
+  used = Set.of(sources.filter_map(from => from))
+  is_mapped = List.filled_by(source.joints().size, from => used.has(from))
+  is_above = skeleton.are_above(source, is_mapped)
+  var carried = List<Text>(), unused = List<Text>()
+  for from, joint in source.joints() {
+    if is_mapped[from] { continue }
+    if is_above[from] { carried.push(joint.name) } else { unused.push(joint.name) }
+  }
+
+  (carried, unused)
 }

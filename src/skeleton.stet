@@ -114,6 +114,18 @@ internal fn Skeleton.facings(self, pose: [Angles]) -> List<Rotation> {
   facings
 }
 
+// Returns, for each joint, whether a marked joint is somewhere below it.
+pub fn are_above(tree: Skeleton, marks: [Bool]) -> List<Bool> {
+  require marks.size == tree.joints().size
+
+  var above = List.filled(marks.size, false)
+  for at in reverse tree.top_down {
+    if tree.parents[at] is some(parent) and (marks[at] or above[at]) { above[parent] = true }
+  }
+
+  above
+}
+
 fn link_parents(named: NamedIdMap<Text, Joint>) -> Groups<Joint, Joint> fails SkeletonError {
   proved require finds_by_name(named)
   claim succeeds == has_every_parent(named.by_id.values)

@@ -51,6 +51,26 @@ test "the motion of unmapped spine joints is carried to the joints below" {
   expect hits_of(clip) == []
 }
 
+test "the report tells carried source joints from unused ones" {
+  report = transfer_lined_up(long_spine(), short_spine(), spine_names, []).report
+  expect report.carried_sources == ["s2", "s3", "s4"] and report.unused_sources == ["hat"]
+  expect report.joints.map(each => each.motion)
+    == [:follows("s1"), :follows("s5"), :follows("head")]
+}
+
+test "carried joints are in the skeleton's order, and a branch beside them is unused" {
+  source = Skeleton([
+    Joint { ..joint("chest"), parent: "hips" },
+    Joint { ..joint("tail"), parent: "hips" },
+    Joint { ..joint("head"), parent: "chest" },
+    joint("hips"),
+    joint("prop"),
+  ])
+
+  report = transfer_lined_up(source, short_spine(), [("head", "head")], []).report
+  expect report.carried_sources == ["chest", "hips"] and report.unused_sources == ["tail", "prop"]
+}
+
 test "the plain transfer still leaves out the unmapped spine joints" {
   clip = transfer(long_spine(), short_spine(), spine_names, [bow()])
   expect rounded(clip.frames[0][1]) == bend(15.0)
