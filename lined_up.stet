@@ -3,6 +3,9 @@
 
 part of retarget
 
+// Joint names with their angles, written as in a frame. Joints that it doesn't name stand at rest.
+pub type Stance = List<(Text, Angles)>
+
 pub data LinedUpClip { frames: List<Frame>, report: LinedUpReport }
 
 pub data LinedUpReport {
@@ -18,15 +21,20 @@ pub data LinedUpReport {
 }
 
 // Retargets frames so that each mapped joint has the same turn as its source. A joint's turn is its
-// rotation about the world's axes since the rest pose, including that of the joints above it.
+// rotation about the world's axes since its skeleton's stance, including that of the joints above
+// it. The two stances should pose the skeletons alike.
 pub fn transfer_lined_up(
   source: Skeleton,
   target: Skeleton,
   names: [(Text, Text)],
   frames: [Frame],
-) -> LinedUpClip fails NameMapError | FrameError {
+  source_stance: Stance = [],
+  target_stance: Stance = [],
+) -> LinedUpClip fails NameMapError | StanceError | FrameError {
   sources = name_map.resolve(source, target, names)
-  plan = LineUp(source, target, sources)
+  source_pose = stance.resolve(source, :source, source_stance)
+  target_pose = stance.resolve(target, :target, target_stance)
+  plan = LineUp(source, target, sources, source_pose, target_pose)
 
   var output = List<Frame>(), hits = List<LimitHit>()
   rest_pose = target.rest_pose()

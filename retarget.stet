@@ -16,6 +16,7 @@ import ./src/line_up { LineUp }
 import ./src/mapping { Mapping }
 import ./src/name_map
 import ./src/skeleton
+import ./src/stance
 
 pub type Angles = euler.Angles
 pub type Axis = euler.Axis
@@ -27,6 +28,8 @@ pub type Joint = skeleton.Joint
 pub type Skeleton = skeleton.Skeleton
 pub type SkeletonError = skeleton.SkeletonError
 pub type NameMapError = name_map.NameMapError
+pub type Side = stance.Side
+pub type StanceError = stance.StanceError
 
 // The most degrees that an angle or a limit may have, either way.
 pub const max_angle = limits.max_angle

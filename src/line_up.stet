@@ -31,10 +31,15 @@ fn aim_above(aims: [Aim], parent: Size?) -> Aim {
   if parent is some(at) { aims[at] } else { Aim { leader: none, start: space.Quat.identity() } }
 }
 
-// `sources` has the position of each target joint's source.
-pub fn LineUp.new(source: Skeleton, target: Skeleton, sources: [Size?]) -> LineUp {
-  source_stance = source.facings(source.rest_pose())
-  target_stance = target.facings(target.rest_pose())
+// `sources` has the position of each target joint's source. The poses are the skeletons' stances.
+pub fn LineUp.new(
+  source: Skeleton,
+  target: Skeleton,
+  sources: [Size?],
+  source_pose: [Angles],
+  target_pose: [Angles],
+) -> LineUp {
+  (source_stance, target_stance) = (source.facings(source_pose), target.facings(target_pose))
   var aims =
     List.filled_by(sources.size, to => Aim { leader: sources[to], start: target_stance[to] })
   for to in target.top_down {

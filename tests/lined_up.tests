@@ -1,7 +1,7 @@
 // Tries the lined-up transfer on small rigs, whose answers are known.
 import retarget {
-  Angles, Frame, FrameError, Joint, Limits, LinedUpClip, NameMapError, Range, Skeleton,
-  matching_names, transfer, transfer_lined_up,
+  Angles, Frame, FrameError, Joint, Limits, LinedUpClip, NameMapError, Range, Skeleton, Stance,
+  StanceError, matching_names, transfer, transfer_lined_up,
 }
 
 fn xyz(x: F64, y: F64, z: F64) -> Angles { Angles { x, y, z } }
@@ -32,6 +32,105 @@ fn pose_of(clip: LinedUpClip, number: Size = 0) -> List<Angles> { clip.frames[nu
 
 fn hits_of(clip: LinedUpClip) -> List<Text> {
   clip.report.hits.map(hit => "{hit.frame} {hit.joint} {hit.axes}")
+}
+
+test "a stance on either skeleton lines up a T-pose with an A-pose" {
+  actor = plain_chain(["arm", "forearm"])
+  robot = chain([joint("arm", Angles { z: -45.0 }), joint("forearm")])
+  names = matching_names(actor, robot)
+  frames: List<Frame> = [[Angles { z: -80.0 }, Angles { y: -60.0 }]]
+
+  raised = transfer_lined_up(actor, robot, names, frames, target_stance: [("arm", Angles {})])
+  expect pose_of(raised) == frames[0] and hits_of(raised) == []
+
+  lowered =
+    transfer_lined_up(actor, robot, names, frames, source_stance: [("arm", Angles { z: -45.0 })])
+  expect pose_of(lowered) == frames[0] and hits_of(lowered) == []
+
+  as_built = transfer_lined_up(actor, robot, names, frames)
+  expect pose_of(as_built) == [Angles { z: -125.0 }, xyz(50.768, -37.761, 18.435)]
+  expect pose_of(as_built) == transfer(actor, robot, names, frames).frames[0].map(rounded)
+}
+
+// Moves an arm to one that hangs from an unmapped collar, and can't be raised level.
+fn move_arm(
+  frames: [Frame],
+  source_stance: Stance = [],
+  target_stance: Stance = [],
+) -> LinedUpClip {
+  locked = Range(0.0, 0.0)
+  limits = Limits { x: locked, y: locked, z: Range(-90.0, -5.0) }
+  target = chain([joint("collar"), joint("arm", Angles { z: -45.0 }, limits)])
+  transfer_lined_up(
+    plain_chain(["arm"]),
+    target,
+    [("arm", "arm")],
+    frames,
+    source_stance,
+    target_stance,
+  )
+}
+
+test "an unmapped joint stays at rest though the stance moves it" {
+  clip = move_arm([[Angles { z: -30.0 }], [Angles {}]], target_stance: [
+    ("collar", Angles { z: 10.0 }),
+    ("arm", Angles { z: -10.0 }),
+  ])
+
+  expect pose_of(clip, 0) == [Angles {}, Angles { z: -30.0 }]
+  expect pose_of(clip, 1) == [Angles {}, Angles { z: -5.0 }]
+  expect hits_of(clip) == ["1 arm [z]"] and rounded(clip.report.hits[0].wanted) == Angles {}
+  expect clip.report.joints.map(each => each.motion) == [:at_rest, :follows("arm")]
+}
+
+test "a stance may be outside the limits" {
+  clip = move_arm([[Angles { z: -30.0 }]], target_stance: [("arm", Angles { z: 20.0 })])
+  expect pose_of(clip) == [Angles {}, Angles { z: -10.0 }] and hits_of(clip) == []
+}
+
+test "the first frame is spelled from rest, and not from the stance" {
+  (source, target) = (plain_chain(["hips"]), chain([joint("hips", bend(360.0))]))
+  clip = transfer_lined_up(source, target, [("hips", "hips")], [[bend(10.0)]], target_stance: [
+    ("hips", bend(-720.0)),
+  ])
+  expect pose_of(clip) == [bend(370.0)]
+}
+
+test "a bad stance is refused, with its side and the joint" {
+  expect move_arm([], source_stance: [("collar", Angles {})]) fails StanceError.unknown_joint(
+    :source,
+    "collar",
+  )
+  expect move_arm([], target_stance: [("tail", Angles {})]) fails StanceError.unknown_joint(
+    :target,
+    "tail",
+  )
+
+  bad: Stance = [("arm", Angles { y: each(F64.nan(), F64.infinity(), -2e9) })]
+  expect move_arm([], source_stance: bad) fails StanceError.invalid_angle(:source, "arm")
+  expect move_arm([], target_stance: bad) fails StanceError.invalid_angle(:target, "arm")
+
+  torn: Stance = [("arm", Angles {}), ("arm", Angles { z: each(1.0, 360.0) })]
+  expect move_arm([], source_stance: torn) fails StanceError.two_poses(:source, "arm")
+  expect move_arm([], target_stance: torn) fails StanceError.two_poses(:target, "arm")
+}
+
+test "a stance's error says which stance and which joint" {
+  expect "{StanceError.unknown_joint(:source, "hip")}"
+    == "the source stance names hip, which isn't in its skeleton"
+  expect "{StanceError.invalid_angle(:target, "hip")}".starts_with(
+    "in the target stance, an angle of hip "
+  )
+  expect "{StanceError.two_poses(:target, "hip")}"
+    == "the target stance gives hip two different sets of angles"
+}
+
+test "an exact repeat is harmless" {
+  clip = move_arm([[Angles { z: -30.0 }]], target_stance: [
+    ("arm", Angles { z: -10.0 }),
+    ("arm", Angles { z: -10.0 }),
+  ])
+  expect pose_of(clip) == [Angles {}, Angles { z: -40.0 }] and hits_of(clip) == []
 }
 
 fn long_spine() -> Skeleton { plain_chain(["s1", "s2", "s3", "s4", "s5", "head", "hat"]) }
