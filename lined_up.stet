@@ -22,7 +22,8 @@ pub data LinedUpReport {
 
 // Retargets frames so that each mapped joint has the same turn as its source. A joint's turn is its
 // rotation about the world's axes since its skeleton's stance, including that of the joints above
-// it. The two stances should pose the skeletons alike.
+// it. The two stances should pose the skeletons alike. `pins` names mapped target joints that make
+// up for clamping above them.
 pub fn transfer_lined_up(
   source: Skeleton,
   target: Skeleton,
@@ -30,11 +31,13 @@ pub fn transfer_lined_up(
   frames: [Frame],
   source_stance: Stance = [],
   target_stance: Stance = [],
-) -> LinedUpClip fails NameMapError | StanceError | FrameError {
+  pins: [Text] = [],
+) -> LinedUpClip fails NameMapError | StanceError | PinError | FrameError {
   sources = name_map.resolve(source, target, names)
   source_pose = stance.resolve(source, :source, source_stance)
   target_pose = stance.resolve(target, :target, target_stance)
-  plan = LineUp(source, target, sources, source_pose, target_pose)
+  pinned = pin.resolve(target, sources, pins)
+  plan = LineUp(source, target, sources, pinned, source_pose, target_pose)
 
   var output = List<Frame>(), hits = List<LimitHit>()
   rest_pose = target.rest_pose()

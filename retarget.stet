@@ -15,6 +15,7 @@ import ./src/limits
 import ./src/line_up { LineUp }
 import ./src/mapping { Mapping }
 import ./src/name_map
+import ./src/pin
 import ./src/skeleton
 import ./src/stance
 
@@ -30,6 +31,7 @@ pub type SkeletonError = skeleton.SkeletonError
 pub type NameMapError = name_map.NameMapError
 pub type Side = stance.Side
 pub type StanceError = stance.StanceError
+pub type PinError = pin.PinError
 
 // The most degrees that an angle or a limit may have, either way.
 pub const max_angle = limits.max_angle

@@ -15,6 +15,7 @@ pub type LineUp {
   source_stance: List<Rotation>,
   // These have an item for each target joint.
   sources: List<Size?>,
+  pinned: List<Bool>,
   aims: List<Aim>,
 }
 
@@ -36,6 +37,7 @@ pub fn LineUp.new(
   source: Skeleton,
   target: Skeleton,
   sources: [Size?],
+  pinned: [Bool],
   source_pose: [Angles],
   target_pose: [Angles],
 ) -> LineUp {
@@ -48,7 +50,7 @@ pub fn LineUp.new(
     aims[to] = Aim { ..above, start: above.start.times(target.joints()[to].rest_rotation()) }
   }
 
-  LineUp { source, target, source_stance, sources, aims }
+  LineUp { source, target, source_stance, sources, pinned, aims }
 }
 
 // Returns what each target joint wants in one frame, and what its limits leave of that.
@@ -57,11 +59,25 @@ pub fn LineUp.fit_frame(self, frame: [Angles], previous: [Angles]) -> List<Fit> 
   turns = List.filled_by(facings.size, from => facings[from].times(@source_stance[from].inverse()))
 
   var fits = @target.joints().map(joint => Fit { angles: joint.rest, wanted: joint.rest })
-  for to, joint in @target.joints() {
-    if @sources[to] is none { continue }
+
+  // How each joint really faces, if a hit has put it off its aim. Rounding doesn't count.
+  var strays = List<Rotation?>.filled(fits.size, none)
+  for to in @target.top_down {
+    (joint, parent) = (@target.joints()[to], @target.parents[to])
+    stray_parent = if parent is some(at) { strays[at] } else { none }
+    aimed_parent = aim_above(@aims, parent).facing(turns)
+    real_parent = stray_parent else aimed_parent
     gimbal = Gimbal { order: joint.order, rest: joint.rest, limits: joint.limits }
-    base = aim_above(@aims, @target.parents[to]).facing(turns)
-    fits[to] = gimbal.fit(base.inverse().times(@aims[to].facing(turns)), previous[to])
+    makes_up = @pinned[to] and stray_parent is not none
+    if @sources[to] is not none {
+      base = if makes_up { real_parent } else { aimed_parent }
+      fits[to] = gimbal.fit(base.inverse().times(@aims[to].facing(turns)), previous[to])
+    }
+
+    has_hit = not gimbal.hit_axes(fits[to].wanted).is_empty()
+    if has_hit or (stray_parent is not none and not makes_up) {
+      strays[to] = real_parent.times(euler.to_rotation(fits[to].angles, joint.order))
+    }
   }
 
   fits

@@ -1,7 +1,7 @@
 // Tries the lined-up transfer on small rigs, whose answers are known.
 import retarget {
-  Angles, Frame, FrameError, Joint, Limits, LinedUpClip, NameMapError, Range, Skeleton, Stance,
-  StanceError, matching_names, transfer, transfer_lined_up,
+  Angles, Frame, FrameError, Joint, Limits, LinedUpClip, NameMapError, PinError, Range, Skeleton,
+  Stance, StanceError, matching_names, transfer, transfer_lined_up,
 }
 
 fn xyz(x: F64, y: F64, z: F64) -> Angles { Angles { x, y, z } }
@@ -57,6 +57,7 @@ fn move_arm(
   frames: [Frame],
   source_stance: Stance = [],
   target_stance: Stance = [],
+  pins: [Text] = [],
 ) -> LinedUpClip {
   locked = Range(0.0, 0.0)
   limits = Limits { x: locked, y: locked, z: Range(-90.0, -5.0) }
@@ -68,6 +69,7 @@ fn move_arm(
     frames,
     source_stance,
     target_stance,
+    pins,
   )
 }
 
@@ -125,11 +127,9 @@ test "a stance's error says which stance and which joint" {
     == "the target stance gives hip two different sets of angles"
 }
 
-test "an exact repeat is harmless" {
-  clip = move_arm([[Angles { z: -30.0 }]], target_stance: [
-    ("arm", Angles { z: -10.0 }),
-    ("arm", Angles { z: -10.0 }),
-  ])
+test "exact repeats in a stance or the pins are harmless" {
+  twice: Stance = [("arm", Angles { z: -10.0 }), ("arm", Angles { z: -10.0 })]
+  clip = move_arm([[Angles { z: -30.0 }]], target_stance: twice, pins: ["arm", "arm"])
   expect pose_of(clip) == [Angles {}, Angles { z: -40.0 }] and hits_of(clip) == []
 }
 
@@ -198,10 +198,52 @@ fn leg() -> Skeleton {
 
 fn kneel(knee: Angles) -> Frame { [bend(5.0), bend(-10.0), knee] }
 
+fn move_leg(frames: [Frame], pins: [Text] = [], stance: Stance = []) -> LinedUpClip {
+  transfer_lined_up(leg(), leg(), matching_names(leg(), leg()), frames, stance, stance, pins)
+}
+
 test "the joints below a clamped one keep their shape" {
-  clip = transfer_lined_up(leg(), leg(), matching_names(leg(), leg()), [kneel(bend(120.0))])
+  clip = move_leg([kneel(bend(120.0))])
   expect pose_of(clip) == [bend(5.0), bend(-10.0), bend(100.0)]
   expect hits_of(clip) == ["0 knee [x]"]
+}
+
+test "a pinned foot makes up for a clamped knee" {
+  clip = move_leg([kneel(bend(120.0)), kneel(xyz(60.0, 0.0, 10.0))], ["foot"])
+  expect pose_of(clip, 0) == [bend(5.0), bend(10.0), bend(100.0)]
+  expect pose_of(clip, 1) == [bend(5.0), xyz(-9.851, -1.728, 9.851), bend(60.0)]
+  expect hits_of(clip) == ["0 knee [x]", "1 knee [z]"]
+}
+
+test "a pinned foot has a hit if making up takes it past its own limit" {
+  clip = move_leg([kneel(bend(150.0))], ["foot"])
+  expect pose_of(clip) == [bend(5.0), bend(30.0), bend(100.0)]
+  expect hits_of(clip) == ["0 foot [x]", "0 knee [x]"]
+  expect rounded(clip.report.hits[0].wanted) == bend(40.0)
+}
+
+test "a pinned foot has no hit if making up brings it within its own limit" {
+  clip = move_leg([[bend(5.0), bend(-45.0), bend(120.0)]], ["foot"])
+  expect pose_of(clip) == [bend(5.0), bend(-25.0), bend(100.0)] and hits_of(clip) == ["0 knee [x]"]
+}
+
+test "a pinned toe makes up for whatever the foot hasn't" {
+  frames = [kneel(bend(120.0)), kneel(bend(150.0))]
+  expect move_leg(frames, ["toe"]).frames.map(pose => rounded(pose[0]).x) == [25.0, 55.0]
+  expect move_leg(frames, ["toe", "foot"]).frames.map(pose => rounded(pose[0]).x) == [5.0, 15.0]
+}
+
+test "a pin makes up for a hit that's above an unmapped joint" {
+  names: List<(Text, Text)> = [("knee", "knee"), ("toe", "toe")]
+  clip = transfer_lined_up(leg(), leg(), names, [kneel(bend(120.0))], pins: ["toe"])
+  expect pose_of(clip) == [bend(15.0), Angles {}, bend(100.0)]
+}
+
+test "a pin on an unknown or unmapped joint is refused" {
+  expect move_arm([], pins: ["arm", "tail"]) fails PinError.unknown_joint("tail")
+  expect move_arm([], pins: ["collar"]) fails PinError.unmapped_joint("collar")
+  expect "{PinError.unknown_joint("tail")}".starts_with("there's a pin on tail, which isn't in ")
+  expect "{PinError.unmapped_joint("collar")}" == "there's a pin on collar, which isn't mapped"
 }
 
 test "a clip or a skeleton can be empty" {
