@@ -5,6 +5,7 @@ must only panic explicitly
 import extra/space
 import ./euler { Angles, Rotation }
 import ./fit { Fit, Gimbal }
+import ./mapping { Mapping }
 import ./skeleton { Skeleton }
 
 // All that doesn't change between frames.
@@ -14,10 +15,12 @@ pub type LineUp {
   // How each source joint faces in its stance.
   source_stance: List<Rotation>,
   // These have an item for each target joint.
-  sources: List<Size?>,
-  pinned: List<Bool>,
+  links: List<Link?>,
   aims: List<Aim>,
 }
+
+// How a mapped joint follows its source. If it's direct, the source's angles spell what it wants.
+data Link { from: Size, is_pinned: Bool, is_direct: Bool }
 
 // How a target joint would face if no joint had limits. It faces as `start` while the source is in
 // its stance, and has the turn of the source joint `leader`. An unmapped joint has its parent's.
@@ -25,6 +28,14 @@ data Aim { leader: Size?, start: Rotation }
 
 fn Aim.facing(self, turns: [Rotation]) -> Rotation {
   if @leader is some(from) { turns[from].times(@start) } else { @start }
+}
+
+// True if this aim always faces as a source joint does, or as the world does if that's none.
+fn Aim.moves_as(self, source_stance: [Rotation], joint: Size?) -> Bool {
+  start: Rotation = if joint is some(from) { source_stance[from] } else { space.Quat.identity() }
+
+  // `==` overlooks the sign of a zero, and comparing bits needs no proof that there's no NaN.
+  @leader == joint and (@start == start or mapping.has_same_bits(@start, start))
 }
 
 // Above a root is the world, which never turns.
@@ -50,7 +61,17 @@ pub fn LineUp.new(
     aims[to] = Aim { ..above, start: above.start.times(target.joints()[to].rest_rotation()) }
   }
 
-  LineUp { source, target, source_stance, sources, pinned, aims }
+  links = List.filled_by(sources.size, to => sources[to].map(from => {
+    // If the joint and its parent move just as the source and its parent do, so does the rotation
+    // between them. That's settled here and not in each frame, so curves don't change spelling.
+    is_direct = Mapping(source, from, target, to).is_direct
+      and aims[to].moves_as(source_stance, from)
+      and aim_above(aims, target.parents[to]).moves_as(source_stance, source.parents[from])
+
+    Link { from, is_pinned: pinned[to], is_direct }
+  }))
+
+  LineUp { source, target, source_stance, links, aims }
 }
 
 // Returns what each target joint wants in one frame, and what its limits leave of that.
@@ -68,10 +89,14 @@ pub fn LineUp.fit_frame(self, frame: [Angles], previous: [Angles]) -> List<Fit> 
     aimed_parent = aim_above(@aims, parent).facing(turns)
     real_parent = stray_parent else aimed_parent
     gimbal = Gimbal { order: joint.order, rest: joint.rest, limits: joint.limits }
-    makes_up = @pinned[to] and stray_parent is not none
-    if @sources[to] is not none {
-      base = if makes_up { real_parent } else { aimed_parent }
-      fits[to] = gimbal.fit(base.inverse().times(@aims[to].facing(turns)), previous[to])
+    makes_up = stray_parent is not none and @links[to]?.is_pinned == true
+    if @links[to] is some(link) {
+      fits[to] = if link.is_direct and not makes_up {
+        gimbal.fit_written(frame[link.from], previous[to])
+      } else {
+        base = if makes_up { real_parent } else { aimed_parent }
+        gimbal.fit(base.inverse().times(@aims[to].facing(turns)), previous[to])
+      }
     }
 
     has_hit = not gimbal.hit_axes(fits[to].wanted).is_empty()

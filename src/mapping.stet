@@ -52,6 +52,6 @@ pub fn Mapping.rotation(self, source_angles: Angles) -> Rotation {
 }
 
 // Unlike `==`, this is true of any rotation and itself, with no need to rule out a NaN.
-fn has_same_bits(a: Rotation, b: Rotation) -> Bool {
+internal fn has_same_bits(a: Rotation, b: Rotation) -> Bool {
   a.parts.map(part => part.bits()) == b.parts.map(part => part.bits())
 }

@@ -239,6 +239,64 @@ test "a pin makes up for a hit that's above an unmapped joint" {
   expect pose_of(clip) == [bend(15.0), Angles {}, bend(100.0)]
 }
 
+fn wound_pose(knee: F64) -> Frame {
+  [xyz(400.0, 100.0, -200.0), xyz(10.0, 370.0, 0.0), bend(knee)]
+}
+
+test "between identical skeletons with equal stances, a frame comes back exactly" {
+  pins: List<Text> = if each(true, false) { ["foot"] } else { [] }
+  frames = [wound_pose(150.0), wound_pose(50.0)]
+  clip = move_leg(frames[1..], pins, [("foot", xyz(50.0, 20.0, 30.0))])
+  expect clip.frames == [wound_pose(50.0)] and hits_of(clip) == []
+
+  // A hit in the frame before leaves nothing behind.
+  expect move_leg(frames, pins, [("foot", xyz(50.0, 20.0, 30.0))]).frames[1] == wound_pose(50.0)
+}
+
+test "stances are equal if they give each joint the same angles, however they're listed" {
+  one: Stance = [("foot", xyz(0.0, 0.0, 200.0)), ("knee", xyz(0.0, 300.0, 0.0))]
+  other: Stance = [
+    ("toe", Angles {}),
+    ("knee", xyz(-0.0, 300.0, -0.0)),
+    ("foot", xyz(-0.0, -0.0, 200.0)),
+  ]
+  clip =
+    transfer_lined_up(leg(), leg(), matching_names(leg(), leg()), [wound_pose(50.0)], one, other)
+  expect clip.frames == [wound_pose(50.0)]
+}
+
+test "a joint is still copied below a hit, unless it's pinned" {
+  frames = [wound_pose(110.0)]
+  expect move_leg(frames).frames == [wound_pose(100.0)]
+  expect pose_of(move_leg(frames, ["foot"])) == [frames[0][0], xyz(20.0, 10.0, 0.0), bend(100.0)]
+}
+
+test "a pinned joint doesn't make up for rounding above it" {
+  clip = move_leg([wound_pose(100.000001)], ["foot"])
+  expect clip.frames == [wound_pose(100.0)] and hits_of(clip) == []
+}
+
+test "joints that are alike aren't copied if a stance or a parent sets them apart" {
+  (pair, frame) = (plain_chain(["a", "b"]), [bend(20.0), bend(390.0)])
+  names = matching_names(pair, pair)
+  raised = transfer_lined_up(pair, pair, names, [frame], target_stance: [("b", bend(5.0))])
+  expect pose_of(raised) == [bend(20.0), bend(35.0)]
+
+  // Here b faces alike in both stances, and its parent doesn't.
+  bent: Stance = [("a", bend(180.0)), ("b", bend(-180.0))]
+  expect pose_of(transfer_lined_up(pair, pair, names, [frame], target_stance: bent))
+    == [bend(-160.0), bend(-150.0)]
+  expect pose_of(transfer_lined_up(pair, pair, [("b", "b")], [frame])) == [Angles {}, bend(50.0)]
+}
+
+test "a joint is copied below an unmapped one that changes nothing" {
+  target = plain_chain(["root", "hips", "spacer", "chest"])
+  source = plain_chain(["hips", "chest"])
+  clip =
+    transfer_lined_up(source, target, matching_names(source, target), [[bend(400.0), bend(-350.0)]])
+  expect clip.frames == [[Angles {}, bend(400.0), Angles {}, bend(-350.0)]]
+}
+
 test "a pin on an unknown or unmapped joint is refused" {
   expect move_arm([], pins: ["arm", "tail"]) fails PinError.unknown_joint("tail")
   expect move_arm([], pins: ["collar"]) fails PinError.unmapped_joint("collar")
