@@ -8,6 +8,9 @@ import ./fit { Fit, Gimbal }
 import ./mapping { Mapping }
 import ./skeleton { Skeleton }
 
+// Two ways of facing that are within this many degrees differ only by floating-point error.
+const noise = 1e-9
+
 // All that doesn't change between frames.
 pub type LineUp {
   source: Skeleton,
@@ -34,8 +37,9 @@ fn Aim.facing(self, turns: [Rotation]) -> Rotation {
 fn Aim.moves_as(self, source_stance: [Rotation], joint: Size?) -> Bool {
   start: Rotation = if joint is some(from) { source_stance[from] } else { space.Quat.identity() }
 
-  // `==` overlooks the sign of a zero, and comparing bits needs no proof that there's no NaN.
-  @leader == joint and (@start == start or mapping.has_same_bits(@start, start))
+  // The bits are compared too, so that equal stances are proved alike without any arithmetic.
+  gap = start.inverse().times(@start).to_rotation_vector().length().to_degrees()
+  @leader == joint and (gap < noise or mapping.has_same_bits(@start, start))
 }
 
 // Above a root is the world, which never turns.

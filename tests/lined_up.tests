@@ -289,6 +289,16 @@ test "joints that are alike aren't copied if a stance or a parent sets them apar
   expect pose_of(transfer_lined_up(pair, pair, [("b", "b")], [frame])) == [Angles {}, bend(50.0)]
 }
 
+test "a joint is copied though its parent's rest is spelled in another order" {
+  (rest, child) = (xyz(-182.48777969575923, 360.0, 180.0), xyz(45.0, 235.8739191285748, -270.0))
+  knee = Joint { name: "knee", order: :xzy, rest: child }
+  source = chain([Joint { name: "hip", order: :yxz, rest }, knee])
+  target = chain([Joint { name: "hip", order: :xzy, rest }, knee])
+  (names, frame) = (matching_names(source, target), [rest, xyz(725.0, 170.0, -0.1)])
+  expect transfer(source, target, names, [frame]).frames[0][1] == frame[1]
+  expect transfer_lined_up(source, target, names, [frame]).frames[0][1] == frame[1]
+}
+
 test "a joint is copied below an unmapped one that changes nothing" {
   target = plain_chain(["root", "hips", "spacer", "chest"])
   source = plain_chain(["hips", "chest"])
