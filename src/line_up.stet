@@ -6,21 +6,27 @@ import extra/space
 import ./euler { Angles, Rotation }
 import ./fit { Fit, Gimbal }
 import ./mapping { Mapping }
-import ./skeleton { Skeleton }
+import ./skeleton { Joint, Skeleton }
 
 // Two ways of facing that are within this many degrees differ only by floating-point error.
 const noise = 1e-9
 
 // All that doesn't change between frames.
 pub type LineUp {
-  source: Skeleton,
-  target: Skeleton,
+  pub readonly source: Skeleton,
+  pub readonly target: Skeleton,
   // How each source joint faces in its stance.
   source_stance: List<Rotation>,
   // These have an item for each target joint.
   links: List<Link?>,
   aims: List<Aim>,
 }
+  claim @source_stance.size == @source.joints().size
+  claim @links.size == @aims.size == @target.joints().size
+  claim every each in @links {
+    if each is some(link) { link.from < @source_stance.size }
+  }
+  claim every aim in @aims { aim.is_led_within(@source_stance.size) }
 
 // How a mapped joint follows its source. If it's direct, the source's angles spell what it wants.
 data Link { from: Size, is_pinned: Bool, is_direct: Bool }
@@ -30,11 +36,15 @@ data Link { from: Size, is_pinned: Bool, is_direct: Bool }
 data Aim { leader: Size?, start: Rotation }
 
 fn Aim.facing(self, turns: [Rotation]) -> Rotation {
+  proved require @is_led_within(turns.size)
+
   if @leader is some(from) { turns[from].times(@start) } else { @start }
 }
 
 // True if this aim always faces as a source joint does, or as the world does if that's none.
 fn Aim.moves_as(self, source_stance: [Rotation], joint: Size?) -> Bool {
+  proved require if joint is some(from) { from < source_stance.size }
+
   start: Rotation = if joint is some(from) { source_stance[from] } else { space.Quat.identity() }
 
   // The bits are compared too, so that equal stances are proved alike without any arithmetic.
@@ -44,6 +54,8 @@ fn Aim.moves_as(self, source_stance: [Rotation], joint: Size?) -> Bool {
 
 // Above a root is the world, which never turns.
 fn aim_above(aims: [Aim], parent: Size?) -> Aim {
+  proved require if parent is some(at) { at < aims.size }
+
   if parent is some(at) { aims[at] } else { Aim { leader: none, start: space.Quat.identity() } }
 }
 
@@ -56,10 +68,32 @@ pub fn LineUp.new(
   source_pose: [Angles],
   target_pose: [Angles],
 ) -> LineUp {
+  proved require source_pose.size == source.joints().size
+  proved require sources.size == pinned.size == target_pose.size == target.joints().size
+  proved require every each in sources {
+    if each is some(from) { from < source.joints().size }
+  }
+
+  claim identical(result.source, source) and identical(result.target, target)
+  claim every to, from in sources { result.is_mapped(to) == (from is not none) }
+  claim if identical(source, target)
+      and identical(source_pose, target_pose)
+      and (every to, from in sources { from == to }) {
+    result.copies_every_joint()
+  }
+
   (source_stance, target_stance) = (source.facings(source_pose), target.facings(target_pose))
   var aims =
     List.filled_by(sources.size, to => Aim { leader: sources[to], start: target_stance[to] })
   for to in target.top_down {
+    invariant aims.size == sources.size
+    invariant every aim in aims { aim.is_led_within(source_stance.size) }
+    invariant every at, from in sources {
+      if from is not none {
+        identical(aims[at], Aim { leader: from, start: target_stance[at] })
+      }
+    }
+
     if sources[to] is not none { continue }
     above = aim_above(aims, target.parents[to])
     aims[to] = Aim { ..above, start: above.start.times(target.joints()[to].rest_rotation()) }
@@ -80,6 +114,16 @@ pub fn LineUp.new(
 
 // Returns what each target joint wants in one frame, and what its limits leave of that.
 pub fn LineUp.fit_frame(self, frame: [Angles], previous: [Angles]) -> List<Fit> {
+  require frame.size == @source.joints().size, previous.size == @target.joints().size
+  claim result.size == previous.size and every to, joint in @target.joints() {
+    if @is_mapped(to) { is_fitted(joint, result[to]) } else { is_at_rest(joint, result[to]) }
+  }
+
+  claim if @copies_every_joint() and allows_frame(@target, frame) {
+    every to, each in result { is_copy(each, frame[to]) }
+  }
+
+  spec is_copied = @copies_every_joint() and allows_frame(@target, frame)
   facings = @source.facings(frame)
   turns = List.filled_by(facings.size, from => facings[from].times(@source_stance[from].inverse()))
 
@@ -87,7 +131,21 @@ pub fn LineUp.fit_frame(self, frame: [Angles], previous: [Angles]) -> List<Fit> 
 
   // How each joint really faces, if a hit has put it off its aim. Rounding doesn't count.
   var strays = List<Rotation?>.filled(fits.size, none)
-  for to in @target.top_down {
+  for step, to in @target.top_down {
+    invariant fits.size == strays.size == previous.size
+    invariant every at, joint in @target.joints() {
+      if not @is_mapped(at) { is_at_rest(joint, fits[at]) }
+    }
+
+    invariant every done in @target.top_down[..step] {
+      if @is_mapped(done) { is_fitted(@target.joints()[done], fits[done]) }
+    }
+
+    invariant if is_copied {
+      (every stray in strays { stray is none })
+        and every done in @target.top_down[..step] { is_copy(fits[done], frame[done]) }
+    }
+
     (joint, parent) = (@target.joints()[to], @target.parents[to])
     stray_parent = if parent is some(at) { strays[at] } else { none }
     aimed_parent = aim_above(@aims, parent).facing(turns)
@@ -110,4 +168,38 @@ pub fn LineUp.fit_frame(self, frame: [Angles], previous: [Angles]) -> List<Fit> 
   }
 
   fits
+}
+
+// The claims above are written in these terms.
+
+spec fn Aim.is_led_within(self, source_count: Int) -> Bool {
+  if @leader is some(from) { from < source_count }
+}
+
+pub spec fn LineUp.is_mapped(self, to: Int) -> Bool {
+  0 <= to < @links.size and @links[to] is not none
+}
+
+// Each joint is direct, and follows the source joint that's in the same position.
+pub spec fn LineUp.copies_every_joint(self) -> Bool {
+  every to, each in @links { each is some(link) and link.is_direct and link.from == to }
+}
+
+pub spec fn allows_frame(rig: Skeleton, frame: [Angles]) -> Bool {
+  frame.size == rig.joints().size
+    and every at, joint in rig.joints() { joint.limits.allows(frame[at]) }
+}
+
+// The angles are within the limits, and are the wanted ones unless those pass a limit.
+spec fn is_fitted(joint: Joint, fitted: Fit) -> Bool {
+  joint.limits.allows(fitted.angles)
+    and if fit.passed_axes(joint.limits, fitted.wanted).is_empty() {
+      fit.is_trimmed(joint.limits, fitted.wanted, fitted.angles)
+    }
+}
+
+spec fn is_at_rest(joint: Joint, fitted: Fit) -> Bool { is_copy(fitted, joint.rest) }
+
+spec fn is_copy(fitted: Fit, angles: Angles) -> Bool {
+  identical(fitted.angles, angles) and identical(fitted.wanted, angles)
 }

@@ -19,6 +19,14 @@ pub PinError is Shown {
 // Returns whether each target joint is pinned. `sources` has the position of each one's source.
 pub fn resolve(target: Skeleton, sources: [Size?], pins: [Text]) -> List<Bool> fails PinError {
   proved require sources.size == target.joints().size
+  claim succeeds == every name in pins {
+    target.position_of(name) is some(to) and sources[to] is not none
+  }
+
+  claim if succeeds {
+    result.size == sources.size
+      and every to, joint in target.joints() { result[to] == pins.has(joint.name) }
+  }
 
   var pinned = List.filled(sources.size, false)
   for name in pins {

@@ -46,6 +46,9 @@ pub type Skeleton {
 }
   claim @world_rests.size == @named.by_id.values.size
   claim are_world_rests(@world_rests, @named.by_id.values)
+  claim are_parents(@parents, @named.by_id.values)
+  claim is_top_down(@top_down, @named.by_id.values)
+  claim every at in 0..@parents.size { @top_down.has(at) }
   claim finds_by_name(@named)
   claim every joint in @named.by_id.values { limits.are_angles(joint.rest) }
 
@@ -104,6 +107,7 @@ internal fn Skeleton.world_rest(self, position: Size) -> Rotation {
 // Returns how each joint faces in a pose, as its rotation from the world.
 internal fn Skeleton.facings(self, pose: [Angles]) -> List<Rotation> {
   require pose.size == @joints().size
+  claim result.size == pose.size
 
   var facings = List<Rotation>.filled(pose.size, space.Quat.identity())
   for at in @top_down {
@@ -117,9 +121,29 @@ internal fn Skeleton.facings(self, pose: [Angles]) -> List<Rotation> {
 // Returns, for each joint, whether a marked joint is somewhere below it.
 pub fn are_above(tree: Skeleton, marks: [Bool]) -> List<Bool> {
   require marks.size == tree.joints().size
+  claim result.size == marks.size and every at, joint in tree.joints() {
+    result[at] == any below, child in tree.joints() {
+      child.parent == joint.name and (marks[below] or result[below])
+    }
+  }
 
   var above = List.filled(marks.size, false)
-  for at in reverse tree.top_down {
+  for step, at in reverse tree.top_down {
+    invariant above.size == marks.size
+    invariant every parent in 0..marks.size {
+      if above[parent] {
+        any below in 0..marks.size {
+          tree.parents[below] == parent and (marks[below] or above[below])
+        }
+      }
+    }
+
+    invariant every below in 0..marks.size {
+      if tree.parents[below] is some(parent) and (marks[below] or above[below]) {
+        above[parent] or tree.top_down[..step].has(below)
+      }
+    }
+
     if tree.parents[at] is some(parent) and (marks[at] or above[at]) { above[parent] = true }
   }
 
@@ -158,13 +182,19 @@ fn compose_rests(
     result.0.size == joints.values.size and are_world_rests(result.0, joints.values)
   }
 
+  claim if succeeds {
+    is_top_down(result.1, joints.values) and every at in 0..joints.values.size { result.1.has(at) }
+  }
+
   spec all = joints.values
   var world_rests = Map<Id<Joint>, Rotation>(), in_order = List<Rotation>()
   var top_down = List<Size>()
   for position in 0..joints.size() {
     invariant in_order.size == position and are_world_rests(in_order, all)
     invariant are_done(joints, world_rests)
-    invariant every at in 0..position { is_rooted(all, at, all.size) }
+    invariant every at in 0..position { is_rooted(all, at, all.size) and top_down.has(at) }
+    invariant is_top_down(top_down, all)
+    invariant every done, _ in world_rests { top_down.has(joints.position_of(done)) }
 
     id = joints.id_at(position)
     var chain = List<Id<Joint>>(), next = some(id)
@@ -189,6 +219,9 @@ fn compose_rests(
     if next is some(done) { rotation = world_rests[done] }
     for at, link in reverse chain {
       invariant are_done(joints, world_rests)
+      invariant is_top_down(top_down, all)
+      invariant every earlier in 0..position { top_down.has(earlier) }
+      invariant every done, _ in world_rests { top_down.has(joints.position_of(done)) }
       invariant match chain.get(at) else next {
         some(done) => identical(world_rests.get(done), some(rotation))
         none => identical(rotation, space.Quat.identity())
@@ -245,6 +278,19 @@ spec fn is_rooted(joints: [Joint], at: Int, most: Int) -> Bool {
   joint = joints.get(at) else return false
   parent = parent_of(joints, joint) else return true
   is_rooted(joints, parent, most - 1)
+}
+
+spec fn are_parents(parents: [Size?], joints: [Joint]) -> Bool {
+  parents.size == joints.size
+    and every at, joint in joints { parents[at] == parent_of(joints, joint) }
+}
+
+// These are joints' positions, and each comes after its parent's.
+spec fn is_top_down(order: [Size], joints: [Joint]) -> Bool {
+  every step, at in order {
+    at < joints.size
+      and if parent_of(joints, joints[at]) is some(parent) { order[..step].has(parent) }
+  }
 }
 
 spec fn are_world_rests(rotations: [Rotation], joints: [Joint]) -> Bool {

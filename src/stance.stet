@@ -29,8 +29,26 @@ pub StanceError is Shown {
 // Returns each joint's angles in the stance. A joint that it doesn't name stands at rest.
 pub fn resolve(rig: Skeleton, side: Side, stance: [(Text, Angles)]) -> List<Angles>
     fails StanceError {
+  claim succeeds == is_valid(rig, stance)
+  claim if succeeds {
+    result.size == rig.joints().size and every at, joint in rig.joints() {
+      (every entry in stance {
+        if entry.0 == joint.name { result[at] == entry.1 }
+      }) and (identical(result[at], joint.rest) or any entry in stance { entry.0 == joint.name })
+    }
+  }
+
   var given = List<Angles?>.filled(rig.joints().size, none)
-  for (name, angles) in stance {
+  for done, (name, angles) in stance {
+    invariant given.size == rig.joints().size and is_valid(rig, stance[..done])
+    invariant every entry in stance[..done] {
+      rig.position_of(entry.0) is some(at) and given[at] == entry.1
+    }
+
+    invariant every at, joint in rig.joints() {
+      given[at] is none or any entry in stance[..done] { entry.0 == joint.name }
+    }
+
     at = rig.position_of(name) else fail :unknown_joint(side, name)
     if not limits.are_angles(angles) { fail :invalid_angle(side, name) }
     if given[at] is some(other) and other != angles { fail :two_poses(side, name) }
@@ -38,4 +56,13 @@ pub fn resolve(rig: Skeleton, side: Side, stance: [(Text, Angles)]) -> List<Angl
   }
 
   List.filled_by(given.size, at => given[at] else rig.joints()[at].rest)
+}
+
+// Every name is a joint's, every angle could be in a frame, and no joint has two sets of angles.
+pub spec fn is_valid(rig: Skeleton, stance: [(Text, Angles)]) -> Bool {
+  every entry in stance {
+    rig.position_of(entry.0) is not none and limits.are_angles(entry.1) and every other in stance {
+      if other.0 == entry.0 { other.1 == entry.1 }
+    }
+  }
 }
