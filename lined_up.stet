@@ -33,22 +33,118 @@ pub fn transfer_lined_up(
   target_stance: Stance = [],
   pins: [Text] = [],
 ) -> LinedUpClip fails NameMapError | StanceError | PinError | FrameError {
+  // Valid input is never refused, and gives a frame for each frame.
+  claim succeeds
+    == (name_map.is_valid(source, target, names)
+      and stance.is_valid(source, source_stance)
+      and stance.is_valid(target, target_stance)
+      and (every name in pins {
+        any pair in names { pair.1 == name }
+      })
+      and every frame in frames { is_frame_of(source, frame) })
+  claim if succeeds { result.frames.size == frames.size }
+
+  // No joint is ever outside its limits.
+  claim if succeeds {
+    every pose in result.frames { keeps_to_limits(target, pose) }
+  }
+
+  // The report says what the name map gave each joint, and a joint with no source stays at rest.
+  claim if succeeds {
+    result.report.joints.size == target.joints().size and every to, joint in target.joints() {
+      result.report.joints[to].name == joint.name and match result.report.joints[to].motion {
+        :follows(name) => names.has((name, joint.name))
+        :at_rest => (every pair in names { pair.1 != joint.name })
+          and every pose in result.frames { identical(pose[to], joint.rest) }
+      }
+    }
+  }
+
+  // An unmapped source joint is carried if it has a mapped or carried child, and otherwise unused.
+  claim if succeeds {
+    are_split(source, names, result.report.carried_sources, result.report.unused_sources)
+  }
+
+  // Every hit is on a mapped joint in one of the frames, and lists just the axes that it passed.
+  claim if succeeds {
+    every hit in result.report.hits {
+      hit.frame < frames.size and is_real(target, hit) and any pair in names { pair.1 == hit.joint }
+    }
+  }
+
+  // The hits are in order of frame and then of joint, so none is listed twice.
+  claim if succeeds { are_in_order(target, result.report.hits) }
+
+  // A joint gets the angles that it wants, or else there's a hit to say so.
+  claim if succeeds {
+    every number, frame in frames {
+      previous = if number == 0 { target.rest_pose() } else { result.frames[number - 1] }
+      mapped = name_map.resolve(source, target, names)
+      plan = plan_line_up(source, target, mapped, source_stance, target_stance, pins)
+      fits = plan.fit_frame(frame, previous)
+      is_frame_reported(result.report.hits, number, target, fits, result.frames[number])
+    }
+  }
+
+  // From a skeleton and stance to the same, a frame that's within the limits comes back exactly.
+  claim if succeeds and is_same_rig(source, target, names, source_stance, target_stance) {
+    every number, frame in frames {
+      if keeps_to_limits(target, frame) {
+        identical(result.frames[number], frame)
+          and every hit in result.report.hits { hit.frame != number }
+      }
+    }
+  }
+
   sources = name_map.resolve(source, target, names)
-  source_pose = stance.resolve(source, :source, source_stance)
-  target_pose = stance.resolve(target, :target, target_stance)
-  pinned = pin.resolve(target, sources, pins)
-  plan = LineUp(source, target, sources, pinned, source_pose, target_pose)
+  plan = plan_line_up(source, target, sources, source_stance, target_stance, pins)
+  prove if is_same_rig(source, target, names, source_stance, target_stance) {
+    plan.copies_every_joint()
+  } by {
+    prove every to, from in sources { from == to }
+    prove identical(
+      stance.resolve(source, :source, source_stance),
+      stance.resolve(target, :target, target_stance),
+    )
+  }
 
   var output = List<Frame>(), hits = List<LimitHit>()
   rest_pose = target.rest_pose()
   for number, frame in frames {
+    invariant output.size == number
+    invariant every done in 0..number {
+      is_frame_of(source, frames[done]) and keeps_to_limits(target, output[done])
+    }
+
+    invariant every pose in output {
+      every to, joint in target.joints() { plan.is_mapped(to) or identical(pose[to], joint.rest) }
+    }
+
+    invariant every hit in hits {
+      hit.frame < number and is_real(target, hit) and plan.is_mapped(place(target, hit))
+    }
+
+    invariant are_in_order(target, hits)
+    invariant every done in 0..number {
+      before = if done == 0 { rest_pose } else { output[done - 1] }
+      is_frame_reported(hits, done, target, plan.fit_frame(frames[done], before), output[done])
+    }
+
+    invariant if plan.copies_every_joint() {
+      every done in 0..number {
+        if keeps_to_limits(target, frames[done]) {
+          identical(output[done], frames[done]) and every hit in hits { hit.frame != done }
+        }
+      }
+    }
+
     check_frame(source, number, frame)
     fits = plan.fit_frame(frame, output.last() else rest_pose)
     add_hits(target, number, fits, edit hits)
     output.push(fits.map(each => each.angles))
   }
 
-  (carried, unused) = split_unmapped(source, sources)
+  (carried, unused) = split_unmapped(source, names)
   report = LinedUpReport {
     joints: report_joints(source, target, sources),
     carried_sources: carried,
@@ -59,8 +155,48 @@ pub fn transfer_lined_up(
   LinedUpClip { frames: output, report }
 }
 
+fn plan_line_up(
+  source: Skeleton,
+  target: Skeleton,
+  sources: [Size?],
+  source_stance: Stance,
+  target_stance: Stance,
+  pins: [Text],
+) -> LineUp fails StanceError | PinError {
+  proved require sources.size == target.joints().size
+  proved require every each in sources {
+    if each is some(from) { from < source.joints().size }
+  }
+
+  source_pose = stance.resolve(source, :source, source_stance)
+  target_pose = stance.resolve(target, :target, target_stance)
+  pinned = pin.resolve(target, sources, pins)
+  LineUp(source, target, sources, pinned, source_pose, target_pose)
+}
+
+// Adds a hit for each joint that wanted to pass its limits in one frame.
 fn add_hits(target: Skeleton, number: Size, fits: [Fit], edit hits: List<LimitHit>) {
+  proved require fits.size == target.joints().size
+  proved require every hit in hits { hit.frame < number }
+  proved require are_in_order(target, hits)
+
+  claim extends(hits, old hits) and are_in_order(target, hits)
+  claim every hit in hits[(old hits).size..] {
+    hit.frame == number and is_hit_of(target, fits, hit)
+  }
+
+  claim every to, joint in target.joints() { is_listed(hits, number, joint, fits[to].wanted) }
+
   for to, joint in target.joints() {
+    invariant extends(hits, old hits) and are_in_order(target, hits)
+    invariant every hit in hits[(old hits).size..] {
+      hit.frame == number and is_hit_of(target, fits, hit) and place(target, hit) < to
+    }
+
+    invariant every done in 0..to {
+      is_listed(hits, number, target.joints()[done], fits[done].wanted)
+    }
+
     gimbal = Gimbal { order: joint.order, rest: joint.rest, limits: joint.limits }
     wanted = fits[to].wanted
     axes = gimbal.hit_axes(wanted)
@@ -71,15 +207,100 @@ fn add_hits(target: Skeleton, number: Size, fits: [Fit], edit hits: List<LimitHi
 }
 
 // Returns the names of the carried source joints, and then of the unused ones.
-fn split_unmapped(source: Skeleton, sources: [Size?]) -> (List<Text>, List<Text>) {
-  used = Set.of(sources.filter_map(from => from))
-  is_mapped = List.filled_by(source.joints().size, from => used.has(from))
+fn split_unmapped(source: Skeleton, names: [(Text, Text)]) -> (List<Text>, List<Text>) {
+  claim are_split(source, names, result.0, result.1)
+
+  used = Set.of(names.map(pair => pair.0))
+  is_mapped = source.joints().map(joint => used.has(joint.name))
+  prove every at, joint in source.joints() {
+    is_mapped[at] == any pair in names { pair.0 == joint.name }
+  }
+
   is_above = skeleton.are_above(source, is_mapped)
   var carried = List<Text>(), unused = List<Text>()
   for from, joint in source.joints() {
+    invariant every name: Text {
+      carried.has(name)
+        == (source.position_of(name) is some(at)
+          and at < from
+          and not is_mapped[at]
+          and is_above[at])
+    }
+
+    invariant every name: Text {
+      unused.has(name)
+        == (source.position_of(name) is some(at)
+          and at < from
+          and not is_mapped[at]
+          and not is_above[at])
+    }
+
     if is_mapped[from] { continue }
     if is_above[from] { carried.push(joint.name) } else { unused.push(joint.name) }
   }
 
+  prove every at, joint in source.joints() {
+    carried.has(joint.name) == (not is_mapped[at] and is_above[at])
+  }
+
   (carried, unused)
+}
+
+// The claims above are written in these terms, and in those of retarget.stet.
+
+spec fn are_split(
+  source: Skeleton,
+  names: [(Text, Text)],
+  carried: [Text],
+  unused: [Text],
+) -> Bool {
+  every name: Text {
+    is_unmapped = source.position_of(name) is not none and every pair in names { pair.0 != name }
+    has_follower = any child in source.joints() {
+      child.parent == name
+        and (carried.has(child.name) or any pair in names { pair.0 == child.name })
+    }
+
+    carried.has(name) == (is_unmapped and has_follower)
+      and unused.has(name) == (is_unmapped and not has_follower)
+  }
+}
+
+// `is_reported` holds for each joint in one frame. What it wants is only tested.
+spec fn is_frame_reported(
+  hits: [LimitHit],
+  number: Int,
+  target: Skeleton,
+  fits: [Fit],
+  pose: [Angles],
+) -> Bool {
+  fits.size == pose.size == target.joints().size and every to, joint in target.joints() {
+    is_reported(hits, number, joint, fits[to].wanted, pose[to])
+  }
+}
+
+// Both sides are one skeleton in one stance, and each joint is mapped to itself.
+spec fn is_same_rig(
+  source: Skeleton,
+  target: Skeleton,
+  names: [(Text, Text)],
+  source_stance: Stance,
+  target_stance: Stance,
+) -> Bool {
+  identical(source, target)
+    and identical(source_stance, target_stance)
+    and every joint in target.joints() { names.has((joint.name, joint.name)) }
+}
+
+// The hit is real, and holds the angles that its joint wanted.
+spec fn is_hit_of(target: Skeleton, fits: [Fit], hit: LimitHit) -> Bool {
+  fitted = fits.get(place(target, hit)) else return false
+  is_real(target, hit) and identical(hit.wanted, fitted.wanted)
+}
+
+// If the wanted angles pass a limit by more than rounding, there's a hit that holds them.
+spec fn is_listed(hits: [LimitHit], number: Int, joint: Joint, wanted: Angles) -> Bool {
+  fit.passed_axes(joint.limits, wanted).is_empty() or any hit in hits {
+    hit.frame == number and hit.joint == joint.name and identical(hit.wanted, wanted)
+  }
 }

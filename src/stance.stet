@@ -32,9 +32,7 @@ pub fn resolve(rig: Skeleton, side: Side, stance: [(Text, Angles)]) -> List<Angl
   claim succeeds == is_valid(rig, stance)
   claim if succeeds {
     result.size == rig.joints().size and every at, joint in rig.joints() {
-      (every entry in stance {
-        if entry.0 == joint.name { result[at] == entry.1 }
-      }) and (identical(result[at], joint.rest) or any entry in stance { entry.0 == joint.name })
+      identical(result[at], last_given(stance, joint.name) else joint.rest)
     }
   }
 
@@ -46,7 +44,7 @@ pub fn resolve(rig: Skeleton, side: Side, stance: [(Text, Angles)]) -> List<Angl
     }
 
     invariant every at, joint in rig.joints() {
-      given[at] is none or any entry in stance[..done] { entry.0 == joint.name }
+      identical(given[at], last_given(stance[..done], joint.name))
     }
 
     at = rig.position_of(name) else fail :unknown_joint(side, name)
@@ -65,4 +63,9 @@ pub spec fn is_valid(rig: Skeleton, stance: [(Text, Angles)]) -> Bool {
       if other.0 == entry.0 { other.1 == entry.1 }
     }
   }
+}
+
+spec fn last_given(stance: [(Text, Angles)], name: Text) -> Angles? {
+  entry = try stance.last()
+  if entry.0 == name { entry.1 } else { last_given(stance[..stance.size - 1], name) }
 }
