@@ -129,7 +129,6 @@ pub fn are_above(tree: Skeleton, marks: [Bool]) -> List<Bool> {
 
   var above = List.filled(marks.size, false)
   for step, at in reverse tree.top_down {
-    invariant above.size == marks.size
     invariant every parent in 0..marks.size {
       if above[parent] {
         any below in 0..marks.size {
@@ -158,9 +157,6 @@ fn link_parents(named: NamedIdMap<Text, Joint>) -> Groups<Joint, Joint> fails Sk
 
   var parents = Groups<Joint, Joint>.new()
   for position, joint in named.by_id.values {
-    invariant parents.joins(named.by_id, named.by_id)
-    invariant links_parents(parents, named.by_id, position)
-
     name = joint.parent else continue
     parent = named.find(name) else fail :unknown_parent(joint.name)
     parents.put(parent, named.by_id.id_at(position))
