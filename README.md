@@ -36,6 +36,7 @@ demo/main.stet is a longer example, with rigs whose axes point different ways.
 |-|-|
 | `Skeleton(joints)` | Checks a tree of joints. They can come in any order, with any number of roots. |
 | `transfer(source, target, names, frames)` | Returns the target's frames and a report. |
+| `transfer_lined_up(source, target, names, frames)` | The same, for characters that are built differently. It also takes `source_stance`, `target_stance` and `pins`. |
 | `matching_names(source, target)` | Makes a name map of the joints that have the same name. |
 | `Order.parse("ZXY")` | Reads one of the six orders, in capitals. `"{order}"` prints it. |
 | `Range(low, high)` | Makes a limit for one axis. Its `clamp(angle)` returns a value inside it. |
@@ -45,6 +46,62 @@ The report has `joints` (which source each target joint follows, or that it stay
 `unused_sources`. A bad skeleton, name map or frame fails, with an error that names the joint or the
 frame.
 
+## Lining up characters that are built differently
+**Use `transfer`** when the rigs have the same build and rest in a like stance, or when you want to
+leave out the motion of unmapped source joints. It moves each joint on its own.
+
+**Use `transfer_lined_up`** when they rest differently, as in a T-pose and an A-pose, when one has
+more joints in its spine or neck, or when feet and heads should hold their direction though a joint
+above is clamped. It goes by how each joint faces in the world.
+
+```stet
+import anim/retarget { Angles, Joint, Limits, Range, Skeleton }
+
+fn main() {
+  // The actor rests in a T-pose, and has a collar.
+  actor = Skeleton([
+    Joint { name: "collar", order: :xyz },
+    Joint { name: "arm", parent: "collar", order: :xyz },
+    Joint { name: "hand", parent: "arm", order: :xyz },
+  ])
+
+  // The robot rests in an A-pose, and can't drop its arm past 70 degrees.
+  limits = Limits { z: Range(-70.0, 30.0) }
+  robot = Skeleton([
+    Joint { name: "arm", order: :xyz, rest: Angles { z: -45.0 }, limits },
+    Joint { name: "hand", parent: "arm", order: :xyz },
+  ])
+
+  clip = retarget.transfer_lined_up(
+    actor,
+    robot,
+    retarget.matching_names(actor, robot),
+    [[Angles { z: -10.0 }, Angles { z: -70.0 }, Angles {}]],
+    target_stance: [("arm", Angles {})],  // This raises the robot's arm to a T-pose.
+    pins: ["hand"],
+  )
+
+  for angles in clip.frames[0] { Console.print(angles.z.to_fixed(1)) }  // -70.0, and then -10.0
+  for hit in clip.report.hits { Console.print("{hit.joint}, frame {hit.frame}") }  // arm, frame 0
+  Console.print(clip.report.carried_sources.join(", "))  // collar
+}
+```
+- **Stances pose the two skeletons alike.** Give one for either or both. A stance lists joint names
+  with angles, written as in a frame. Other joints stand at rest, and it may be outside the limits.
+- **A mapped joint's aim is to have the same turn as its source.** A turn is the rotation about the
+  world's axes from how a joint faces in the stance to how it faces in the frame, so it includes the
+  motion of every joint above. The trees needn't have the same shape.
+- **An unmapped target joint stays at rest,** even if the stance moves it.
+- **A joint that isn't pinned keeps its shape** when one above it is clamped, as fingers do on a
+  wrist. **A pinned joint makes up for that clamping,** as far as its own limits let it. Pins hold a
+  joint's direction, and not its position.
+- **A mapped joint meets its aim** unless it or a joint above it has a hit in that frame, and a
+  pinned one unless it has a hit itself. Allow the tolerance once for each joint from the root down.
+- **The report also has `carried_sources`,** the unmapped source joints with a mapped joint somewhere
+  below. Its `unused_sources` are just the other unmapped ones.
+- **A bad stance or pin fails** with a `StanceError`, which says which stance, or a `PinError`. Both
+  name the joint. Exact repeats are harmless.
+
 ## Conventions
 - **Angles are in degrees,** and right-handed. `Angles { x, y, z }` names the axes, whatever the
   order. An angle that's NaN or beyond `max_angle` (10^9) is refused.
@@ -53,9 +110,9 @@ frame.
 - **A frame has one rotation for each joint,** in the order that you listed them. It's the rotation
   from the parent, with the rest rotation included, and limits apply to those same angles. If your
   clip stores offsets from rest, compose them with the rest rotations first.
-- **Rest maps to rest.** A target joint turns from its rest pose by the same amount as its source,
-  and about the same line in the world with both skeletons at rest. So both should face the same
-  way, in a like stance. A T-pose's level arm becomes an A-pose's lowered one.
+- **In `transfer`, rest maps to rest.** A target joint turns from its rest pose by the same amount as
+  its source, and about the same line in the world with both skeletons at rest. So both should face
+  the same way, in a like stance. A T-pose's level arm becomes an A-pose's lowered one.
 - **A joint with limits on two or three axes is clamped to the nearest pose that it can reach,** as
   the angle between two rotations. That may move an axis that passed no limit. Among equally near
   poses, it takes the one whose angles are nearest to the frame before. A joint with one limit is
@@ -63,8 +120,8 @@ frame.
 - **One source joint may drive several target joints.** The source's own limits aren't used.
 - **The tolerance is 0.0001 degrees** (`tolerance`), as the angle between two rotations.
 
-A clip of 100 joints and 100,000 frames takes about 4 seconds on one core. Finding a nearest pose
-adds about a second for every 100,000 hits.
+A clip of 100 joints and 100,000 frames takes about 4 seconds on one core, with either transfer and
+however deep the trees are. Finding a nearest pose adds about a second for every 100,000 hits.
 
 ## Limits of the package
 - **A clamped joint can still jump when its source is far outside the limits,** between two poses
@@ -80,9 +137,12 @@ adds about a second for every 100,000 hits.
   let it bend backward. With x from 0 to 150, and y and z from -170 to 170, a bend of -40 turns the
   knee over, and the hit is on y and z. Narrow those two to the play that the knee really has, or
   take their limits off.
+- **Between like joints, a pinned one's angles can jump while its rotation doesn't.** They're copied
+  as written, but while it makes up for a hit, they're spelled nearest to the frame before. So a foot
+  that's written at 370 is near 10 if the clip starts with the knee clamped, until the knee is free.
 
 ## What's proved
-These hold for every call that returns.
+These hold for every call that returns. Those on reports and hits are about `transfer`.
 - Clamping any number to a range gives a value inside that range. An angle that's in range is left
   alone, and any other goes to the end that it passed.
 - `Skeleton` accepts a list of joints if, and only if, their names differ, their rest angles are
@@ -103,10 +163,28 @@ These hold for every call that returns.
 - `matching_names` pairs each name that both skeletons have with itself, and nothing else.
 - A name that parses as an order prints back the same, and every order's name parses to that order.
 
+These are proved of `transfer_lined_up`.
+- It fails on just the bad name maps, stances, pins and frames, and otherwise returns a frame for
+  each frame.
+- Every joint of every frame is within its limits.
+- The report lists every target joint, with its source or as at rest. One that's at rest has exactly
+  its rest angles in every frame, whatever the stance.
+- An unmapped source joint is listed as carried if a mapped joint is somewhere below it, and
+  otherwise as unused. No other name is in either list.
+- A joint has a hit in a frame if, and only if, the angles that were worked out for it pass one of
+  its own limits by more than 0.00001 degrees. The hit holds those angles and just the axes that
+  passed. With no hit, the joint has those angles, but for that much clamping. Working them out is
+  only tested, and so is all that aims, stances and pins do to them.
+- There are no other hits, none is listed twice, and they're in order of frame and then of joint.
+- If you pass the same skeleton and the same stance for both sides, and map every joint to itself, a
+  frame that's wholly within the limits comes back exactly, with no hit, whatever is pinned.
+
 ## What's only tested
 - **The rotation arithmetic,** on random skeletons against forward kinematics with plain matrices.
-  A mapped joint turns as its source does, to within the tolerance, unless a hit is reported for
-  that joint and frame, and a reported hit did change the rotation.
+  In `transfer`, a mapped joint turns as its source does, to within the tolerance, unless a hit is
+  reported for that joint and frame, and a reported hit did change the rotation.
+- **That a lined-up joint meets its aim,** and wants the right rotation when it's below a hit, pinned
+  or not. The same matrices check that on random trees, name maps, stances and pins.
 - **Which angles spell a rotation,** against a model that tries the other spellings. So it's only
   tested that a pose which the joint can reach isn't reported as a hit, and that smooth motion
   within the limits gives smooth curves. NOTES.md gives the rules, with exceptions for a joint that
@@ -117,7 +195,9 @@ These hold for every call that returns.
   that pose is just that it's within the limits.
 - **Which pose a clamped joint with one limit ends up in,** beyond its being within that limit. That
   includes how the outer axes share their overshoot near gimbal lock.
-- That the same joints give back the same angles when they're listed in another order.
+- That the same joints give back the same angles when they're listed in another order, or their
+  stances are, and that carried and unused joints are in the skeleton's order.
 - Which error a bad input gets, and which joint or frame it names.
 - A clip of 100 joints and 100,000 frames, by test/long_clip.stet, and one with 200,000 hits, by
-  test/clamped_clip.stet.
+  test/clamped_clip.stet. test/lined_up_clip.stet lines up a clip of the first size, and a chain of
+  200,000 joints.
