@@ -1,7 +1,7 @@
 // Tries the lined-up transfer on small rigs, whose answers are known.
 import retarget {
   Angles, Frame, FrameError, Joint, Limits, LinedUpClip, NameMapError, PinError, Range, Skeleton,
-  Stance, StanceError, matching_names, transfer, transfer_lined_up,
+  Stance, StanceError, matching_names, tolerance, transfer, transfer_lined_up,
 }
 
 fn xyz(x: F64, y: F64, z: F64) -> Angles { Angles { x, y, z } }
@@ -269,6 +269,18 @@ test "a joint is still copied below a hit, unless it's pinned" {
   frames = [wound_pose(110.0)]
   expect move_leg(frames).frames == [wound_pose(100.0)]
   expect pose_of(move_leg(frames, ["foot"])) == [frames[0][0], xyz(20.0, 10.0, 0.0), bend(100.0)]
+}
+
+test "a pinned joint is copied below one that has already made up for a hit" {
+  frames = [wound_pose(110.0)]
+  expect move_leg(frames, ["toe", "foot"]).frames[0][0] == frames[0][0]
+}
+
+test "a stance that's off by just the tolerance still counts" {
+  hips = plain_chain(["hips"])
+  nudge: Stance = [("hips", bend(tolerance))]
+  clip = transfer_lined_up(hips, hips, [("hips", "hips")], [[bend(20.0)]], target_stance: nudge)
+  expect clip.frames[0][0].x.is_near(20.0 + tolerance, 1e-9)
 }
 
 test "a pinned joint doesn't make up for rounding above it" {
