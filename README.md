@@ -97,8 +97,8 @@ fn main() {
   joint's direction, and not its position.
 - **A mapped joint meets its aim** unless it or a joint above it has a hit in that frame, and a
   pinned one unless it has a hit itself. Allow the tolerance once for each joint from the root down.
-- **The report also has `carried_sources`,** the unmapped source joints with a mapped joint somewhere
-  below. Its `unused_sources` are just the other unmapped ones.
+- **The report also has `carried_sources`,** the unmapped source joints with a mapped joint
+  somewhere below. Its `unused_sources` are just the other unmapped ones.
 - **A bad stance or pin fails** with a `StanceError`, which says which stance, or a `PinError`. Both
   name the joint. Exact repeats are harmless.
 
@@ -110,9 +110,9 @@ fn main() {
 - **A frame has one rotation for each joint,** in the order that you listed them. It's the rotation
   from the parent, with the rest rotation included, and limits apply to those same angles. If your
   clip stores offsets from rest, compose them with the rest rotations first.
-- **In `transfer`, rest maps to rest.** A target joint turns from its rest pose by the same amount as
-  its source, and about the same line in the world with both skeletons at rest. So both should face
-  the same way, in a like stance. A T-pose's level arm becomes an A-pose's lowered one.
+- **In `transfer`, rest maps to rest.** A target joint turns from its rest pose by the same amount
+  as its source, and about the same line in the world with both skeletons at rest. So both should
+  face the same way, in a like stance. A T-pose's level arm becomes an A-pose's lowered one.
 - **A joint with limits on two or three axes is clamped to the nearest pose that it can reach,** as
   the angle between two rotations. That may move an axis that passed no limit. Among equally near
   poses, it takes the one whose angles are nearest to the frame before. A joint with one limit is
@@ -138,11 +138,12 @@ however deep the trees are. Finding a nearest pose adds about a second for every
   knee over, and the hit is on y and z. Narrow those two to the play that the knee really has, or
   take their limits off.
 - **Between like joints, a pinned one's angles can jump while its rotation doesn't.** They're copied
-  as written, but while it makes up for a hit, they're spelled nearest to the frame before. So a foot
-  that's written at 370 is near 10 if the clip starts with the knee clamped, until the knee is free.
+  as written, but while it makes up for a hit, they're spelled nearest to the frame before. So a
+  foot that's written at 370 is near 10 if the clip starts with the knee clamped, until the knee is
+  free.
 
 ## What's proved
-These hold for every call that returns. Those on reports and hits are about `transfer`.
+These hold for every call that returns. In this first list, the reports and hits are `transfer`'s.
 - Clamping any number to a range gives a value inside that range. An angle that's in range is left
   alone, and any other goes to the end that it passed.
 - `Skeleton` accepts a list of joints if, and only if, their names differ, their rest angles are
@@ -183,8 +184,8 @@ These are proved of `transfer_lined_up`.
 - **The rotation arithmetic,** on random skeletons against forward kinematics with plain matrices.
   In `transfer`, a mapped joint turns as its source does, to within the tolerance, unless a hit is
   reported for that joint and frame, and a reported hit did change the rotation.
-- **That a lined-up joint meets its aim,** and wants the right rotation when it's below a hit, pinned
-  or not. The same matrices check that on random trees, name maps, stances and pins.
+- **That a lined-up joint meets its aim,** and wants the right rotation when it's below a hit,
+  pinned or not. The same matrices check that on random trees, name maps, stances and pins.
 - **Which angles spell a rotation,** against a model that tries the other spellings. So it's only
   tested that a pose which the joint can reach isn't reported as a hit, and that smooth motion
   within the limits gives smooth curves. NOTES.md gives the rules, with exceptions for a joint that
