@@ -1,13 +1,14 @@
 # Notes
 
 ## Open questions
-- Should a pinned joint that's otherwise copied keep the whole turns that it was written with, while
-  it makes up for clamping? Today it takes the spelling nearest to the frame before, like any angles
-  that are worked out. So if a clip starts with the knee clamped, a foot that's written at 370 is
-  near 10, and goes to 370 once the knee is free. Its rotation doesn't jump.
+- What should rounding do where the nearest number is outside a joint's limits? The ticket that
+  added it doesn't say, so rule 1 wins. To 0 places, a joint that's at its limit of 120.5 gets 120
+  and not 121. If a range has no number with that many places, as 0.2 to 0.4 has no whole one, the
+  angle isn't rounded, and nothing reports that. Should such a call be refused instead?
 
 ## Rules that must always hold
-1. No joint is ever posed outside its limits. Clamping an angle gives a value inside the range.
+1. No joint is ever posed outside its limits, even by rounding. Clamping an angle gives a value
+   inside the range.
 2. Every target joint either follows the source joint that I mapped to it or stays at its rest
    pose, and the report says which.
 3. In the plain transfer, a mapped joint turns away from its rest pose as its source joint does,
@@ -24,6 +25,11 @@
    that frame. A pinned joint meets it unless it has a hit itself. The tolerance is allowed once for
    each joint from the root down. The aim is to have the same turn as its source: the rotation about
    the world's axes from how a joint faces in its skeleton's stance to how it faces in the frame.
+9. Rounding never changes the report.
+10. However long the clip, each rounded angle differs from the unrounded answer by less than one
+    unit of the last place.
+
+If I ask for rounding, rules 3, 5, 7 and 8 and the tolerance are about the angles before it.
 
 ## Other rules
 - The tolerance that SPEC.md speaks of is 0.0001 degrees.
@@ -37,7 +43,8 @@
 - A rotation can be spelled by several sets of angles. The one that passes the limits least is used,
   and among equals, the nearest to the frame before (or to the rest pose, in the first frame). Two
   that pass the limits by amounts within 0.00001 degrees of each other are equals.
-- Passing a limit by 0.00001 degrees or less is rounding. It's clamped, but isn't reported.
+- Passing a limit by 0.00001 degrees or less is floating-point error. It's clamped, but isn't
+  reported.
 - A joint with a limit on only one axis could get around it by turning both other axes over: an
   outer axis more than 90 degrees from rest, or the middle one to the far side of gimbal lock. That
   spelling is only chosen if neither has moved more than 45 degrees since the frame before, and
@@ -74,7 +81,7 @@
   skeleton's order. Only the other unmapped ones are unused.
 - A joint that isn't pinned wants the rotation from its parent that it would have if no joint had
   limits. A pinned one wants the rotation that meets its aim from where its parent really ended up.
-  It makes up for hits above it, and not for rounding.
+  It makes up for hits above it, and not for rounding or for clamping that's too slight to be a hit.
 - What a joint wants is spelled, clamped and reported by the rules above, which measure from rest
   and not from the stance.
 - Two joints that the plain transfer would copy between are only copied if the target always wants
@@ -84,3 +91,16 @@
 - A stance is refused if it names an unknown joint, has an angle that a frame couldn't have, or
   gives a joint two different sets of angles, even two that spell one rotation. A pin is refused on
   an unknown or unmapped joint. Exact repeats are harmless.
+
+## Other rules of rounding
+- Either transfer can round to 0 to 6 decimal places. Any other number is refused, with an error
+  that gives the number.
+- Each angle of a mapped joint goes to the nearest number with that many places, and an exact half
+  goes away from zero. One that misses a half only by floating-point error may go either way.
+- If that number is outside the joint's limits, the angle goes to the nearest one on its other side.
+  If that would break rule 1 or 10, the angle isn't rounded. Rule 10 is judged by subtracting two
+  F64s, so at a lower limit of 1e-20, which leaves a whole degree to 1, the angle stays at 1e-20.
+- A rounded zero is never negative.
+- A joint that stays at rest keeps its rest angles as I wrote them.
+- Each frame is worked out from the unrounded frame before, so rounding doesn't build up.
+- Rounding isn't a hit, even if a limit turns it around. A hit's wanted angles aren't rounded.
