@@ -23,7 +23,7 @@ pub data LinedUpReport {
 // Retargets frames so that each mapped joint has the same turn as its source. A joint's turn is its
 // rotation about the world's axes since its skeleton's stance, including that of the joints above
 // it. The two stances should pose the skeletons alike. `pins` names mapped target joints that make
-// up for clamping above them.
+// up for clamping above them. `places` rounds the mapped joints' angles, within their limits.
 pub fn transfer_lined_up(
   source: Skeleton,
   target: Skeleton,
@@ -32,6 +32,24 @@ pub fn transfer_lined_up(
   source_stance: Stance = [],
   target_stance: Stance = [],
   pins: [Text] = [],
+  places: Places? = none,
+) -> LinedUpClip fails NameMapError | StanceError | PinError | FrameError {
+  var clip = line_up_unrounded(source, target, names, frames, source_stance, target_stance, pins)
+  if places is some(asked) {
+    round_frames(target, clip.report.joints, asked, edit clip.frames)
+  }
+
+  clip
+}
+
+fn line_up_unrounded(
+  source: Skeleton,
+  target: Skeleton,
+  names: [(Text, Text)],
+  frames: [Frame],
+  source_stance: Stance,
+  target_stance: Stance,
+  pins: [Text],
 ) -> LinedUpClip fails NameMapError | StanceError | PinError | FrameError {
   // Valid input is never refused, and gives a frame for each frame.
   claim succeeds

@@ -16,6 +16,7 @@ import ./src/line_up { LineUp }
 import ./src/mapping { Mapping }
 import ./src/name_map
 import ./src/pin
+import ./src/places as rounding
 import ./src/skeleton
 import ./src/stance
 
@@ -32,11 +33,14 @@ pub type NameMapError = name_map.NameMapError
 pub type Side = stance.Side
 pub type StanceError = stance.StanceError
 pub type PinError = pin.PinError
+pub type Places = rounding.Places
+pub type InvalidPlaces = rounding.InvalidPlaces
 
 // The most degrees that an angle or a limit may have, either way.
 pub const max_angle = limits.max_angle
 
-// Unless a hit is reported, a joint's rotation is within this many degrees of the exact one.
+// Unless a hit is reported, a joint's rotation is within this many degrees of the exact one, before
+// any rounding that was asked for.
 pub const tolerance = 1e-4
 
 // Each joint's rotation from its parent, with its rest rotation included, in the order of the
@@ -79,8 +83,28 @@ pub FrameError is Shown {
 
 // Retargets frames of the source skeleton to the target skeleton. Each pair in `names` is a source
 // joint and then a target joint that follows it. The other target joints stay at rest.
-pub fn transfer(source: Skeleton, target: Skeleton, names: [(Text, Text)], frames: [Frame]) -> Clip
-    fails NameMapError | FrameError {
+// `places` rounds the mapped joints' angles, within their limits.
+pub fn transfer(
+  source: Skeleton,
+  target: Skeleton,
+  names: [(Text, Text)],
+  frames: [Frame],
+  places: Places? = none,
+) -> Clip fails NameMapError | FrameError {
+  var clip = transfer_unrounded(source, target, names, frames)
+  if places is some(asked) {
+    round_frames(target, clip.report.joints, asked, edit clip.frames)
+  }
+
+  clip
+}
+
+fn transfer_unrounded(
+  source: Skeleton,
+  target: Skeleton,
+  names: [(Text, Text)],
+  frames: [Frame],
+) -> Clip fails NameMapError | FrameError {
   // Valid input is never refused, and gives a frame for each frame.
   claim succeeds
     == (name_map.is_valid(source, target, names)
@@ -267,6 +291,20 @@ fn pose_frame(
   }
 
   pose
+}
+
+// This runs on a finished clip, so that no frame or joint is worked out from rounded angles.
+fn round_frames(target: Skeleton, joints: [JointReport], places: Places, edit frames: List<Frame>) {
+  proved require joints.size == target.joints().size
+  proved require every pose in frames { pose.size == joints.size }
+
+  for edit pose in frames {
+    for to, joint in target.joints() {
+      if joints[to].motion is :follows(_) {
+        pose[to] = rounding.round_angles(pose[to], joint.limits, places)
+      }
+    }
+  }
 }
 
 fn check_frame(source: Skeleton, number: Size, frame: Frame) fails FrameError {

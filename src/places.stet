@@ -22,8 +22,8 @@ pub fn Places.new(count: Int) -> Places fails InvalidPlaces {
   Places { count }
 }
 
-internal fn Places.round(self, angles: Angles, bounds: Limits) -> Angles {
-  scale = units_per_degree(@count)
+pub fn round_angles(angles: Angles, bounds: Limits, places: Places) -> Angles {
+  scale = units_per_degree(places.count)
   Angles {
     x: round_angle(angles.x, bounds.x, scale),
     y: round_angle(angles.y, bounds.y, scale),

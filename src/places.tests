@@ -1,7 +1,7 @@
 import random
 
 fn rounded(count: Int, angle: F64, limit: Range? = none) -> F64 {
-  Places(count).round(Angles { x: angle }, Limits { x: limit }).x
+  round_angles(Angles { x: angle }, Limits { x: limit }, Places(count)).x
 }
 
 test "only 0 to 6 places are accepted, and the error gives the number" {
@@ -55,7 +55,7 @@ test "an angle stays as it is if the next number in its range is a whole unit aw
 
 test "each axis is rounded within its own range" {
   bounds = Limits { x: Range(0.0, 1.6), y: Range(2.4, 9.0), z: Range(3.2, 3.4) }
-  expect Places(0).round(Angles { x: 1.6, y: 2.4, z: 3.3 }, bounds)
+  expect round_angles(Angles { x: 1.6, y: 2.4, z: 3.3 }, bounds, Places(0))
     == Angles { x: 1.0, y: 3.0, z: 3.3 }
 }
 
