@@ -34,6 +34,26 @@ pub fn transfer_lined_up(
   pins: [Text] = [],
   places: Places? = none,
 ) -> LinedUpClip fails NameMapError | StanceError | PinError | FrameError {
+  // Valid input is never refused, and no joint is ever outside its limits, even by rounding.
+  claim succeeds
+    == (name_map.is_valid(source, target, names)
+      and stance.is_valid(source, source_stance)
+      and stance.is_valid(target, target_stance)
+      and (every name in pins {
+        any pair in names { pair.1 == name }
+      })
+      and every frame in frames { is_frame_of(source, frame) })
+  claim if succeeds {
+    every pose in result.frames { keeps_to_limits(target, pose) }
+  }
+
+  // Rounding never changes the report, and moves only mapped joints, by less than a unit.
+  claim if succeeds {
+    unrounded = line_up_unrounded(source, target, names, frames, source_stance, target_stance, pins)
+    identical(result.report, unrounded.report)
+      and are_rounded_frames(result.report.joints, places, unrounded.frames, result.frames)
+  }
+
   var clip = line_up_unrounded(source, target, names, frames, source_stance, target_stance, pins)
   if places is some(asked) {
     round_frames(target, clip.report.joints, asked, edit clip.frames)
@@ -42,6 +62,7 @@ pub fn transfer_lined_up(
   clip
 }
 
+// This is all that `transfer_lined_up` does if it isn't asked to round.
 fn line_up_unrounded(
   source: Skeleton,
   target: Skeleton,

@@ -91,6 +91,21 @@ pub fn transfer(
   frames: [Frame],
   places: Places? = none,
 ) -> Clip fails NameMapError | FrameError {
+  // Valid input is never refused, and no joint is ever outside its limits, even by rounding.
+  claim succeeds
+    == (name_map.is_valid(source, target, names)
+      and every frame in frames { is_frame_of(source, frame) })
+  claim if succeeds {
+    every pose in result.frames { keeps_to_limits(target, pose) }
+  }
+
+  // Rounding never changes the report, and moves only mapped joints, by less than a unit.
+  claim if succeeds {
+    unrounded = transfer_unrounded(source, target, names, frames)
+    identical(result.report, unrounded.report)
+      and are_rounded_frames(result.report.joints, places, unrounded.frames, result.frames)
+  }
+
   var clip = transfer_unrounded(source, target, names, frames)
   if places is some(asked) {
     round_frames(target, clip.report.joints, asked, edit clip.frames)
@@ -99,6 +114,7 @@ pub fn transfer(
   clip
 }
 
+// This is all that `transfer` does if it isn't asked to round.
 fn transfer_unrounded(
   source: Skeleton,
   target: Skeleton,
@@ -296,13 +312,36 @@ fn pose_frame(
 // This runs on a finished clip, so that no frame or joint is worked out from rounded angles.
 fn round_frames(target: Skeleton, joints: [JointReport], places: Places, edit frames: List<Frame>) {
   proved require joints.size == target.joints().size
-  proved require every pose in frames { pose.size == joints.size }
+  proved require every pose in frames { keeps_to_limits(target, pose) }
 
-  for edit pose in frames {
-    for to, joint in target.joints() {
-      if joints[to].motion is :follows(_) {
-        pose[to] = rounding.round_angles(pose[to], joint.limits, places)
-      }
+  claim every pose in frames { keeps_to_limits(target, pose) }
+  claim are_rounded_frames(joints, places, old frames, frames)
+
+  for number, edit pose in frames {
+    invariant frames.size == (old frames).size
+    invariant every done in 0..number {
+      keeps_to_limits(target, frames[done])
+        and is_rounded_pose(joints, places, (old frames)[done], frames[done])
+    }
+
+    invariant every later in number..frames.size { identical(frames[later], (old frames)[later]) }
+
+    round_pose(target, joints, places, edit pose)
+  }
+}
+
+fn round_pose(target: Skeleton, joints: [JointReport], places: Places, edit pose: Frame) {
+  proved require joints.size == target.joints().size and keeps_to_limits(target, pose)
+
+  claim keeps_to_limits(target, pose) and is_rounded_pose(joints, places, old pose, pose)
+
+  for to, joint in target.joints() {
+    invariant keeps_to_limits(target, pose)
+    invariant is_rounded_pose(joints[..to], places, (old pose)[..to], pose[..to])
+    invariant every later in to..pose.size { identical(pose[later], (old pose)[later]) }
+
+    if joints[to].motion is :follows(_) {
+      pose[to] = rounding.round_angles(pose[to], joint.limits, places)
     }
   }
 }
@@ -356,6 +395,32 @@ spec fn is_frame_of(source: Skeleton, frame: [Angles]) -> Bool {
 spec fn keeps_to_limits(target: Skeleton, pose: [Angles]) -> Bool {
   pose.size == target.joints().size
     and every at, joint in target.joints() { joint.limits.allows(pose[at]) }
+}
+
+// Without `places`, the frames are just as they were.
+spec fn are_rounded_frames(
+  joints: [JointReport],
+  maybe_places: Places?,
+  before: [Frame],
+  after: [Frame],
+) -> Bool {
+  places = maybe_places else return identical(after, before)
+  after.size == before.size
+    and every number, pose in after { is_rounded_pose(joints, places, before[number], pose) }
+}
+
+spec fn is_rounded_pose(
+  joints: [JointReport],
+  places: Places,
+  before: [Angles],
+  after: [Angles],
+) -> Bool {
+  after.size == before.size == joints.size and every to, joint in joints {
+    match joint.motion {
+      :follows(_) => rounding.are_rounded(before[to], after[to], places)
+      :at_rest => identical(after[to], before[to])
+    }
+  }
 }
 
 spec fn is_pose_for(
