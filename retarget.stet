@@ -317,17 +317,7 @@ fn round_frames(target: Skeleton, joints: [JointReport], places: Places, edit fr
   claim every pose in frames { keeps_to_limits(target, pose) }
   claim are_rounded_frames(joints, places, old frames, frames)
 
-  for number, edit pose in frames {
-    invariant frames.size == (old frames).size
-    invariant every done in 0..number {
-      keeps_to_limits(target, frames[done])
-        and is_rounded_pose(joints, places, (old frames)[done], frames[done])
-    }
-
-    invariant every later in number..frames.size { identical(frames[later], (old frames)[later]) }
-
-    round_pose(target, joints, places, edit pose)
-  }
+  for edit pose in frames { round_pose(target, joints, places, edit pose) }
 }
 
 fn round_pose(target: Skeleton, joints: [JointReport], places: Places, edit pose: Frame) {
@@ -336,10 +326,6 @@ fn round_pose(target: Skeleton, joints: [JointReport], places: Places, edit pose
   claim keeps_to_limits(target, pose) and is_rounded_pose(joints, places, old pose, pose)
 
   for to, joint in target.joints() {
-    invariant keeps_to_limits(target, pose)
-    invariant is_rounded_pose(joints[..to], places, (old pose)[..to], pose[..to])
-    invariant every later in to..pose.size { identical(pose[later], (old pose)[later]) }
-
     if joints[to].motion is :follows(_) {
       pose[to] = rounding.round_angles(pose[to], joint.limits, places)
     }
