@@ -37,6 +37,7 @@ demo/main.stet is a longer example, with rigs whose axes point different ways.
 | `Skeleton(joints)` | Checks a tree of joints. They can come in any order, with any number of roots. |
 | `transfer(source, target, names, frames)` | Returns the target's frames and a report. |
 | `transfer_lined_up(source, target, names, frames)` | The same, for characters that are built differently. It also takes `source_stance`, `target_stance` and `pins`. |
+| `Places(count)` | Pass it to either transfer as `places`, to round the angles. |
 | `matching_names(source, target)` | Makes a name map of the joints that have the same name. |
 | `Order.parse("ZXY")` | Reads one of the six orders, in capitals. `"{order}"` prints it. |
 | `Range(low, high)` | Makes a limit for one axis. Its `clamp(angle)` returns a value inside it. |
@@ -102,6 +103,36 @@ fn main() {
 - **A bad stance or pin fails** with a `StanceError`, which says which stance, or a `PinError`. Both
   name the joint. Exact repeats are harmless.
 
+## Rounding
+Give either transfer `places` to round its angles to a number of decimal places, for a text file or
+for a robot that takes whole degrees.
+
+```stet
+import anim/retarget { Angles, Frame, Joint, Places, Skeleton }
+
+fn main() {
+  rig = Skeleton([Joint { name: "arm", order: :xyz }])
+  names = retarget.matching_names(rig, rig)
+  frames: List<Frame> = [[Angles { x: 12.3456, y: 29.999999999999996 }]]
+
+  clip = retarget.transfer(rig, rig, names, frames, places: Places(2))
+  Console.print("{clip.frames[0][0].x} {clip.frames[0][0].y}")  // 12.35 30
+
+  whole = retarget.transfer_lined_up(rig, rig, names, frames, places: Places(0))
+  Console.print("{whole.frames[0][0].x}")  // 12
+}
+```
+- **`Places` takes 0 to 6.** Any other number fails with `InvalidPlaces`, which gives the number.
+- **Each angle of a mapped joint goes to the nearest number with that many places.** An exact half
+  goes away from zero, and one that misses a half only by floating-point error may go either way. A
+  zero is never negative. A joint that stays at rest keeps its rest angles as you wrote them.
+- **The limits still hold.** If the nearest number is past a limit, the angle goes the other way, so
+  at a limit of 120.5 it's 120 to 0 places. If its range has no such number less than a unit away,
+  as with 0.2 to 0.4, it isn't rounded. So write limits with no more places than you ask for.
+- **Rounding comes last, and doesn't build up.** It isn't a hit, a hit's wanted angles aren't
+  rounded, and a pinned joint doesn't make up for it. What this page says of the tolerance, aims,
+  the nearest pose and exact copies is about the angles before rounding.
+
 ## Conventions
 - **Angles are in degrees,** and right-handed. `Angles { x, y, z }` names the axes, whatever the
   order. An angle that's NaN or beyond `max_angle` (10^9) is refused.
@@ -144,6 +175,7 @@ however deep the trees are. Finding a nearest pose adds about a second for every
 
 ## What's proved
 These hold for every call that returns. In this first list, the reports and hits are `transfer`'s.
+The first two lists are about calls that don't round, and the third says what rounding can change.
 - Clamping any number to a range gives a value inside that range. An angle that's in range is left
   alone, and any other goes to the end that it passed.
 - `Skeleton` accepts a list of joints if, and only if, their names differ, their rest angles are
@@ -180,7 +212,20 @@ These are proved of `transfer_lined_up`.
 - If you pass the same skeleton and the same stance for both sides, and map every joint to itself, a
   frame that's wholly within the limits comes back exactly, with no hit, whatever is pinned.
 
+These are proved of rounding, in both transfers.
+- `Places` accepts just 0 to 6, and its error has the number that it was given. A transfer that
+  rounds refuses the same inputs as one that doesn't, and returns as many frames.
+- Every joint of every frame is still within its limits.
+- The report is the very same as without rounding, and so are the angles of a joint that's at rest.
+- However long the clip, each angle is the unrounded answer or less than one unit of the last place
+  from it, and no angle of a mapped joint is a negative zero.
+
+The limits and that distance are checked for each angle on every call, and an angle that no rounded
+number suits is left as it is. So that angles do get rounded is only tested.
+
 ## What's only tested
+- **That an angle goes to the nearest number with that many places that its limits allow,** and
+  which way a half goes. Random angles and rigs are compared with exact decimal printing.
 - **The rotation arithmetic,** on random skeletons against forward kinematics with plain matrices.
   In `transfer`, a mapped joint turns as its source does, to within the tolerance, unless a hit is
   reported for that joint and frame, and a reported hit did change the rotation.
@@ -201,4 +246,4 @@ These are proved of `transfer_lined_up`.
 - Which error a bad input gets, and which joint or frame it names.
 - A clip of 100 joints and 100,000 frames, by test/long_clip.stet, and one with 200,000 hits, by
   test/clamped_clip.stet. test/lined_up_clip.stet lines up a clip of the first size, and a chain of
-  200,000 joints.
+  200,000 joints, and test/rounded_clip.stet rounds 100,000 frames by both transfers.
