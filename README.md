@@ -174,54 +174,53 @@ however deep the trees are. Finding a nearest pose adds about a second for every
   free.
 
 ## What's proved
-These hold for every call that returns. In this first list, the reports and hits are `transfer`'s.
-The first two lists are about calls that don't round, and the third says what rounding can change.
+These hold for every call that returns.
+
+**Skeletons, ranges and names**
 - Clamping any number to a range gives a value inside that range. An angle that's in range is left
   alone, and any other goes to the end that it passed.
 - `Skeleton` accepts a list of joints if, and only if, their names differ, their rest angles are
   within `max_angle`, every parent is in the list and no joint is its own ancestor.
-- `transfer` fails only on a bad name map or frame, and otherwise returns a frame for each frame.
-- Every joint of every frame that `transfer` returns is within its limits.
-- The report lists every target joint. It names the source that the name map gives the joint, or
-  else says that it's at rest, and then the joint has exactly its rest angles in every frame. Its
-  unused sources are the source joints that the name map leaves out.
-- A mapped joint has a hit in a frame if, and only if, the angles that were worked out from its own
-  source pass a limit by more than 0.00001 degrees. The hit holds those angles and just the axes
-  that passed. With no hit, the joint has those angles, but for that much clamping. Working them out
-  is only tested.
-- There are no other hits, none is listed twice, and they're in order of frame and then of joint.
-- If two skeletons were built from the same list of joints, and a joint is mapped to itself, its
-  angles come back exactly, with no hit, in each frame where they're within its limits. If they pass
-  by 0.00001 degrees or less, they're only clamped by that much, and there's still no hit.
 - `matching_names` pairs each name that both skeletons have with itself, and nothing else.
 - A name that parses as an order prints back the same, and every order's name parses to that order.
 
-These are proved of `transfer_lined_up`.
-- It fails on just the bad name maps, stances, pins and frames, and otherwise returns a frame for
-  each frame.
-- Every joint of every frame is within its limits.
-- The report lists every target joint, with its source or as at rest. One that's at rest has exactly
-  its rest angles in every frame, whatever the stance.
-- An unmapped source joint is listed as carried if a mapped joint is somewhere below it, and
-  otherwise as unused. No other name is in either list.
-- A joint has a hit in a frame if, and only if, the angles that were worked out for it pass one of
-  its own limits by more than 0.00001 degrees. The hit holds those angles and just the axes that
-  passed. With no hit, the joint has those angles, but for that much clamping. Working them out is
-  only tested, and so is all that aims, stances and pins do to them.
+**Both transfers, with or without rounding**
+- A transfer fails on just the bad name maps, stances, pins and frames, and otherwise returns a
+  frame for each frame. A name map is bad if it names an unknown joint, gives a target joint two
+  sources, or leaves out a target joint that rests outside its own limits.
+- Every angle of every frame is within its joint's limits. That's about the numbers, and not how the
+  pose looks: an elbow with only x limited, from 0 to 150, can still bend backward as
+  (140, -180, -80), with no hit.
+- The report lists every target joint, with the source that the name map gives it or as at rest. One
+  that's at rest has exactly its rest angles in every frame, whatever the stance.
+- The source joints that the name map leaves out are listed as unused, and no others are. But
+  `transfer_lined_up` lists one as carried instead if a mapped joint is somewhere below it.
+
+**Hits and exact copies, before rounding**
+
+A transfer first works out the angles that a mapped joint wants, and then applies its limits. That
+it wants the right angles is only tested, except for the exact copies below. So it's only tested
+that a joint follows its source, and that stances and pins do their jobs.
+- A mapped joint has a hit in a frame if, and only if, the angles that it wants pass one of its
+  limits by more than 0.00001 degrees. The hit holds those angles and just the axes that passed.
+  With no hit, the joint has those angles, give or take that 0.00001 degrees.
 - There are no other hits, none is listed twice, and they're in order of frame and then of joint.
-- If you pass the same skeleton and the same stance for both sides, and map every joint to itself, a
-  frame that's wholly within the limits comes back exactly, with no hit, whatever is pinned.
+- In `transfer`, between skeletons built from the same list of joints, a joint that's mapped to
+  itself gets its angles back exactly, with no hit, whenever they're within its limits. If they pass
+  by 0.00001 degrees or less, they're only clamped by that much, and there's still no hit.
+- In `transfer_lined_up`, with the same skeleton and stance on both sides and every joint mapped to
+  itself, a frame that's wholly within the limits comes back exactly, with no hit, whatever is
+  pinned.
 
-These are proved of rounding, in both transfers.
-- `Places` accepts just 0 to 6, and its error has the number that it was given. A transfer that
-  rounds refuses the same inputs as one that doesn't, and returns as many frames.
-- Every joint of every frame is still within its limits.
-- The report is the very same as without rounding, and so are the angles of a joint that's at rest.
-- However long the clip, each angle is the unrounded answer or less than one unit of the last place
-  from it, and no angle of a mapped joint is a negative zero.
+**Rounding**
+- `Places` accepts just 0 to 6, and its error has the number that it was given.
+- The report is the very same as without rounding.
+- However long the clip, each angle is less than one unit of the last place from the unrounded
+  answer, and no angle of a mapped joint is a negative zero.
 
-The limits and that distance are checked for each angle on every call, and an angle that no rounded
-number suits is left as it is. So that angles do get rounded is only tested.
+On every call, each rounded angle is checked against its limits and that one unit. If no rounded
+number passes, the angle is left as it is. So the proofs don't show that any angle really gets
+rounded. That's only tested.
 
 ## What's only tested
 - **That an angle goes to the nearest number with that many places that its limits allow,** and
