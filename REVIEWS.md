@@ -52,3 +52,57 @@ These keep to NOTES.md, but could hurt a user. The first four are on joints with
 8. **A pinned joint's angles can jump by a whole turn.** With a knee limited to x from 0 to 50 and a
    pinned foot at 370, knee angles of 60 then 40 give the foot 20 then 370 (lined up only). The last
    ticket accepted this.
+
+## 2027-01-07, a second review, at f8cb7e6
+The last review mostly tried single poses and short clips, so I looked at how angles move over time.
+I called the package from a separate program, and checked it with quaternions of my own.
+- 42,000 smooth clips on one joint, copied and converted, that stay within the limits or leave them.
+  I looked for jumps, lost whole turns and needless hits. 28,000 more small steps near gimbal lock.
+- 12,000 joints with odd ranges (off centre, a millionth of a degree wide, nearly or over a full
+  turn). Rotations were right, and a search found no nearer pose for 5,700 of the clamped ones.
+- 44,000 pairs of rigs whose rests differ only by negative zeros, a skeleton built as a constant,
+  odd names, and 2,000,000 repeats in a name map, stance and pins. None showed a fault.
+- README.md's timings, which about hold. A clip that's all in gimbal lock takes under twice as long.
+
+The last review's bug is still there. Its defaults hold below, and both transfers give each answer.
+
+### Bug 1: a copied joint's angles spike in gimbal lock, and can gain a whole turn
+- **Input.** Both skeletons are one joint, and the target's has x from -30 to 30 and y from 0 to
+  150. The frames are (0, 89, 0), (180, 90, 180) and (180, 89, 180). That's a plain bend about y of
+  89, 90 and 91 degrees, as an exporter that keeps the middle angle within 90 might write it.
+- **Right answer.** (0, 89, 0), (0, 90, 0) and (0, 91, 0). The second frame has to be respelled to
+  fit, and NOTES.md says that among spellings that suit the limits equally, the nearest to the frame
+  before is used. A ZYX source with the same frames gets this answer. So does this source, to within
+  0.001, if its second frame has 89.999 for 90.
+- **What it did.** (0, 89, 0), (30, 90, 330) and (0, 91, 360), with no hit. Each rotation is right,
+  but x leaps to its limit for a frame, and z makes a whole turn. It stays at 360 until a frame is
+  copied as written, and then spins back. A robot, or a player that blends angles, makes both spins.
+- With z from -30 to 30 as well, the second frame is (30, 90, -30), between two with x and z at 0.
+
+### Bug 2: near gimbal lock, a clamped joint's free axis goes the long way around
+- **Input.** The source is one XZY joint, and the target's has x from 0 to 60. The frames are
+  (209, 85, 0) and (211, 85, 0). Both are far outside the limit, and have hits.
+- **Right answer.** About (60, 85, 132.4) and then (0, 85, 227.6). NOTES.md says that an axis with
+  room for whole turns takes those that bring it nearest to the frame before.
+- **What it did.** The second frame is (0, 85, -132.4), so z moves by 265 degrees and not 95. The
+  two poses are 36 degrees apart, but halfway between their angles the joint is 162 from the first.
+
+### For the owner to decide
+These keep to NOTES.md, but could hurt a user. None is in the last review's list.
+1. **Passing a wide limit unwinds the joint in one frame, with no hit,** even between identical
+   skeletons. With x from -270 to 270, as on a robot's wrist, 270 then 271 give 270 then -89. With
+   every axis from -120 to 120, (100, 120, 100) then (100, 121, 100) end at (-80, 59, -80). The
+   rotation is right, but the report is empty, and README.md says to look over the frames with hits.
+2. **Smooth motion within wide limits can jump too.** From a ZYX source to a target with x from -270
+   to 270, and y and z from -30 to 30, lower x from 200 by a degree a frame. It starts at -160, and
+   goes from -270 to 89 as the source passes 90, with no hit. README.md only excepts joints with one
+   limit when it says that such motion gives smooth curves.
+3. **A range that's nearly a full turn lets a knee bend backward with no hit.** With x from 0 to
+   150, and z from 0 to 359.9, (-40, 0, 0) gives (140, -180, 180). With z from 0 to 360, it's
+   clamped and reported. A z of 152.3 to 512.3 bends backward too, as those F64s are a hair under
+   360 apart. README.md warns of very wide limits, but its example has a hit.
+4. **A clip that's sent in pieces, or live a frame at a time, gets other answers.** Each call starts
+   from rest, and can't be given the frame before. From a ZYX source, x of 170 then 190 gives 190 in
+   one call and -170 in two. A shoulder with x from 0 to 60 that's led to (40, 100, 100), as
+   README.md advises, gets there in one call. In a call of its own, that frame is 64 degrees off,
+   with a hit.
