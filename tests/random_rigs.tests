@@ -1,7 +1,9 @@
 // Tries the package on random skeletons, against forward kinematics with plain matrices.
-import random
+import random { Rng }
 import retarget { Angles, Axis, Joint, Limits, Order, Range, Skeleton, tolerance, transfer }
+import ./cases { by_each_transfer }
 import ./rigs { any_angles, any_frames, any_joints, keeps_to, rests, world }
+import ../src/euler
 import ../src/model { Matrix, matrix }
 import ../src/spelling_model {
   better_spelling, has_spelling_further_in, limit_count, total_outside,
@@ -117,6 +119,69 @@ test "two skeletons of the same joints, in any order, give back the very same an
   for number, frame in frames {
     for at, joint in to {
       expect clip.frames[number][at] == frame[joint.name.to_int() else panic("it's a position")]
+    }
+  }
+}
+
+fn map_angles(angles: Angles, f: fn(F64) -> F64) -> Angles {
+  Angles { x: f(angles.x), y: f(angles.y), z: f(angles.z) }
+}
+
+// Adds whole turns, a few or a great many, and sometimes goes through radians.
+fn any_rewinding(edit rng: Rng, angle: F64) -> F64 {
+  wound = angle + 360.0 * F64((rng.below(5) - 2) * [1, 1, 1_000_000][rng.below(3)])
+  if rng.below(2) == 0 { wound } else { wound.to_radians().to_degrees() }
+}
+
+// Returns a new parent for a joint, and the joint with what's left of its rest, in any order.
+fn split_rest(edit rng: Rng, joint: Joint) -> (Joint, Joint) {
+  (name, order) = ("above {joint.name}", Order.all[rng.below(6)])
+  above = Joint { name, parent: joint.parent, order, rest: any_angles(edit rng) }
+  whole = euler.to_rotation(joint.rest, joint.order)
+  rest = euler.from_rotation(euler.to_rotation(above.rest, order).inverse().times(whole), order)
+  (above, Joint { name: joint.name, parent: name, order, rest })
+}
+
+test "like joints give back the very same angles, however the rests above are written" (seed: Int) {
+  var rng = random.new(seed)
+  from = any_joints(edit rng, has_limits: true)
+  var to = copy from, alike = List<Size>()
+  for at, joint in from {
+    if rng.below(3) == 0 {
+      (above, below) = split_rest(edit rng, joint)
+      to[at] = below
+      to.push(above)
+    } else {
+      to[at].rest = map_angles(joint.rest, angle => any_rewinding(edit rng, angle))
+      alike.push(at)
+    }
+  }
+
+  frames = any_frames(edit rng, from.size).map(frame => {
+    List.filled_by(from.size, at => from[at].limits.clamp(frame[at]))
+  })
+
+  clip = by_each_transfer(Skeleton(from), Skeleton(to), frames)
+  expect clip.report.hits == []
+  for number, frame in frames {
+    for at in alike { expect clip.frames[number][at] == frame[at] }
+  }
+}
+
+test "however slightly two rigs' rests differ, every bone turns the same way" (seed: Int) {
+  var rng = random.new(seed)
+  from = any_joints(edit rng, has_limits: false)
+  most = 0.1.powi(2 + rng.below(6))
+  to = from.map(joint => Joint {
+    ..joint,
+    rest: map_angles(joint.rest, angle => angle + most * (2.0 * rng.float() - 1.0)),
+  })
+
+  frames = any_frames(edit rng, from.size)
+  clip = by_each_transfer(Skeleton(from), Skeleton(to), frames)
+  for number, frame in frames {
+    for at, angles in clip.frames[number] {
+      expect lone_turn(to, at, angles).degrees_from(lone_turn(from, at, frame[at])) < tolerance
     }
   }
 }
