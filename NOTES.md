@@ -28,8 +28,10 @@
 9. Rounding never changes the report.
 10. However long the clip, each rounded angle differs from the unrounded answer by less than one
     unit of the last place.
+11. Between like joints, angles within the limits come back exactly, however the rests above them
+    are written. The lined-up transfer has further conditions, which are below.
 
-If I ask for rounding, rules 3, 5, 7 and 8 and the tolerance are about the angles before it.
+If I ask for rounding, rules 3, 5, 7, 8 and 11 and the tolerance are about the angles before it.
 
 ## Other rules
 - The tolerance that SPEC.md speaks of is 0.0001 degrees.
@@ -66,11 +68,14 @@ If I ask for rounding, rules 3, 5, 7 and 8 and the tolerance are about the angle
   in any way share it evenly, as far as their ranges let them. Poses whose turns from the wanted
   rotation differ by 0.00001 degrees or less are equals, unless an axis could still go nearer.
 - An axis with room for whole turns takes those that bring it nearest to the frame before.
-- If two joints have the same order and rest rotation, from their parents and from the world, angles
-  that are within the limits are copied exactly as they were written. Others are clamped as they
-  were written, unless another spelling passes the limits less. They keep the whole turns that they
-  were written with, but an axis that the nearest pose moves by over 135 degrees may go the other
-  way around, toward the frame before.
+- Two joints are alike if they have the same order, their own rest angles are the same but for whole
+  turns, and they face the same way in the world at rest. A difference of 0.00001 degrees or less is
+  floating-point error, and doesn't count. A joint whose own rest has another spelling, as
+  (180, 0, 180) for (0, 180, 0), is converted, since its limits are written for that spelling.
+- Between like joints, angles that are within the limits are copied exactly as they were written.
+  Others are clamped as they were written, unless another spelling passes the limits less. They keep
+  the whole turns that they were written with, but an axis that the nearest pose moves by over 135
+  degrees may go the other way around, toward the frame before.
 - Orders that repeat an axis, such as ZXZ, aren't accepted, since limits and angles are per axis.
 - A name map may repeat a pair, but may not give one target joint two sources.
 
@@ -84,10 +89,10 @@ If I ask for rounding, rules 3, 5, 7 and 8 and the tolerance are about the angle
   It makes up for hits above it, and not for rounding or for clamping that's too slight to be a hit.
 - What a joint wants is spelled, clamped and reported by the rules above, which measure from rest
   and not from the stance.
-- Two joints that the plain transfer would copy between are only copied if the target always wants
-  its source's own rotation. They and their parents have to face the same way when the source is in
-  its stance, and the nearest mapped joint above the target has to follow the source's parent (or,
-  for a root, there's none). A pinned joint isn't copied while it makes up for a hit.
+- Like joints are only copied if the target always wants its source's own rotation. They and their
+  parents have to face the same way, to within 0.00001 degrees, when the source is in its stance,
+  and the nearest mapped joint above the target has to follow the source's parent (or, for a root,
+  there's none). A pinned joint isn't copied while it makes up for a hit.
 - A stance is refused if it names an unknown joint, has an angle that a frame couldn't have, or
   gives a joint two different sets of angles, even two that spell one rotation. A pin is refused on
   an unknown or unmapped joint. Exact repeats are harmless.

@@ -144,6 +144,10 @@ fn main() {
 - **In `transfer`, rest maps to rest.** A target joint turns from its rest pose by the same amount
   as its source, and about the same line in the world with both skeletons at rest. So both should
   face the same way, in a like stance. A T-pose's level arm becomes an A-pose's lowered one.
+- **Between like joints, angles within the limits are copied exactly.** Joints are alike if they
+  have the same order, their own rest angles are the same but for whole turns, and they face the
+  same way in the world at rest, however the rests above them are written. Up to 0.00001 degrees is
+  no difference. `transfer_lined_up` also needs their parents and stances to match (see NOTES.md).
 - **A joint with limits on two or three axes is clamped to the nearest pose that it can reach,** as
   the angle between two rotations. That may move an axis that passed no limit. Among equally near
   poses, it takes the one whose angles are nearest to the frame before. A joint with one limit is
@@ -240,6 +244,7 @@ rounded. That's only tested.
   that pose is just that it's within the limits.
 - **Which pose a clamped joint with one limit ends up in,** beyond its being within that limit. That
   includes how the outer axes share their overshoot near gimbal lock.
+- **Which joints are alike,** on random rigs whose rests are written in other ways or barely differ.
 - That the same joints give back the same angles when they're listed in another order, or their
   stances are, and that carried and unused joints are in the skeleton's order.
 - Which error a bad input gets, and which joint or frame it names.

@@ -63,7 +63,9 @@ test "a knee that rests turned on its middle axis doesn't bend backward" {
 
 test "a shoulder with one limit reaches a turned-over pose by a second limit, or by a lead-in" {
   (twist, pose) = (Limits { x: Range(0.0, 60.0) }, Angles { x: 40.0, y: 100.0, z: 100.0 })
-  source = lone(:xyz, Angles { x: 360.0 })  // Its rest differs, so its angles aren't just copied.
+
+  // Its rest is another spelling of 0, so its angles aren't just copied.
+  source = lone(:xyz, Angles { x: 180.0, y: 180.0, z: 180.0 })
   shoulder = lone(:xyz, limits: twist)
   expect not is_near(carry(source, shoulder, pose), pose)
 

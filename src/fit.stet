@@ -11,9 +11,9 @@ must only panic explicitly
 import ./euler { Angles, Axis, Order, Rotation }
 import ./limits { Limits, Range }
 
-// An angle that passes a limit by no more than this many degrees has only been rounded. It's still
-// clamped, but that isn't a hit.
-const rounding = 1e-5
+// A difference of up to this many degrees is only floating-point error. An angle that passes a
+// limit by no more is still clamped, but that isn't a hit.
+internal const rounding = 1e-5
 
 // Within this many degrees of gimbal lock, the outer axes start to share their overshoot.
 const lock_zone = 15.0
@@ -251,7 +251,7 @@ fn angle_cost(limit: Range?, angle: F64, previous: F64) -> Cost {
 fn nearest_turn(angle: F64, goal: F64) -> F64 { angle + 360.0 * ((goal - angle) / 360.0).round() }
 
 // Measures the short way around the circle.
-fn degrees_apart(a: F64, b: F64) -> F64 { (nearest_turn(a, b) - b).abs() }
+internal fn degrees_apart(a: F64, b: F64) -> F64 { (nearest_turn(a, b) - b).abs() }
 
 // Returns how far an angle is outside its range, or 0 if that's only rounding.
 fn overshoot(limit: Range?, angle: F64) -> F64 {

@@ -8,9 +8,6 @@ import ./fit { Fit, Gimbal }
 import ./mapping { Mapping }
 import ./skeleton { Joint, Skeleton }
 
-// Two ways of facing that are within this many degrees differ only by floating-point error.
-const noise = 1e-9
-
 // All that doesn't change between frames.
 pub type LineUp {
   pub readonly source: Skeleton,
@@ -46,10 +43,7 @@ fn Aim.moves_as(self, source_stance: [Rotation], joint: Size?) -> Bool {
   proved require if joint is some(from) { from < source_stance.size }
 
   start: Rotation = if joint is some(from) { source_stance[from] } else { space.Quat.identity() }
-
-  // The bits are compared too, so that equal stances are proved alike without any arithmetic.
-  gap = start.inverse().times(@start).to_rotation_vector().length().to_degrees()
-  @leader == joint and (gap < noise or mapping.has_same_bits(@start, start))
+  @leader == joint and mapping.face_alike(start, @start)
 }
 
 // Above a root is the world, which never turns.

@@ -2,7 +2,8 @@
 
 must not panic
 
-import ./euler { Angles, Order, Rotation }
+import ./euler { Angles, Axis, Order, Rotation }
+import ./fit
 import ./skeleton { Skeleton }
 
 // All that doesn't change between frames is multiplied out into `before` and `after`.
@@ -22,14 +23,13 @@ pub fn Mapping.new(source: Skeleton, from: Size, target: Skeleton, to: Size) -> 
   claim result.from == from
   claim if identical(source.joints(), target.joints()) and from == to { result.is_direct }
 
-  // Angles are never copied between joints on which they'd mean different things.
-  claim if result.is_direct {
-    source.joints()[from].order == target.joints()[to].order
-      and source.joints()[from].rest == target.joints()[to].rest
-      and every part in 0..4 {
-        source.world_rest(from).parts[part].bits() == target.world_rest(to).parts[part].bits()
-      }
-  }
+  // Angles are copied between like joints, and never where they'd mean different things.
+  claim result.is_direct
+    == (source.joints()[from].order == target.joints()[to].order
+      and (every axis: Axis {
+        is_same_angle(source.joints()[from].rest.about(axis), target.joints()[to].rest.about(axis))
+      })
+      and face_alike(source.world_rest(from), target.world_rest(to)))
 
   (source_joint, target_joint) = (source.joints()[from], target.joints()[to])
 
@@ -39,9 +39,12 @@ pub fn Mapping.new(source: Skeleton, from: Size, target: Skeleton, to: Size) -> 
   // target = target rest * reframe * (source rest^-1 * source) * reframe^-1
   before = target_joint.rest_rotation().times(reframe).times(source_joint.rest_rotation().inverse())
 
+  // The joints' own rests are compared as angles, since limits are written for one spelling.
   is_direct = source_joint.order == target_joint.order
-    and source_joint.rest == target_joint.rest
-    and has_same_bits(source.world_rest(from), target.world_rest(to))
+    and Axis.all.all(
+      axis => is_same_angle(source_joint.rest.about(axis), target_joint.rest.about(axis))
+    )
+    and face_alike(source.world_rest(from), target.world_rest(to))
 
   Mapping { from, is_direct, source_order: source_joint.order, before, after: reframe.inverse() }
 }
@@ -51,7 +54,12 @@ pub fn Mapping.rotation(self, source_angles: Angles) -> Rotation {
   @before.times(euler.to_rotation(source_angles, @source_order)).times(@after)
 }
 
-// Unlike `==`, this is true of any rotation and itself, with no need to rule out a NaN.
-internal fn has_same_bits(a: Rotation, b: Rotation) -> Bool {
+// True if two angles differ only by whole turns and floating-point error.
+fn is_same_angle(a: F64, b: F64) -> Bool { a == b or fit.degrees_apart(a, b) <= fit.rounding }
+
+// True if two rotations differ only by floating-point error.
+internal fn face_alike(a: Rotation, b: Rotation) -> Bool {
+  // The bits are compared too, so that a rotation is proved like itself without any arithmetic.
   a.parts.map(part => part.bits()) == b.parts.map(part => part.bits())
+    or a.inverse().times(b).to_rotation_vector().length().to_degrees() <= fit.rounding
 }

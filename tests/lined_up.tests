@@ -91,7 +91,8 @@ test "a stance may be outside the limits" {
 }
 
 test "the first frame is spelled from rest, and not from the stance" {
-  (source, target) = (plain_chain(["hips"]), chain([joint("hips", bend(360.0))]))
+  source = chain([Joint { name: "hips", order: :zyx }])  // In another order, it isn't copied.
+  target = chain([joint("hips", bend(360.0))])
   clip = transfer_lined_up(source, target, [("hips", "hips")], [[bend(10.0)]], target_stance: [
     ("hips", bend(-720.0)),
   ])
