@@ -2,7 +2,10 @@ import random { Rng }
 import ./model { is_near, matrix }
 import ./nearest_model { grid, least_miss }
 import ./skeleton { Joint }
-import ./spelling_model { best_windings, better_spelling, distance, is_evasion, limit_count }
+import ./spelling_model {
+  best_windings, better_spelling, distance, is_evasion, limit_count, spelling_nearer_to,
+  total_outside,
+}
 
 const rest = Angles {}
 
@@ -323,6 +326,24 @@ test "no spelling suits the limits better than the one that's chosen" (seed: Int
 
     expect not is_evasion(joint.model(), wanted, previous)
     expect better_spelling(joint.model(), wanted, previous) == none
+  }
+}
+
+test "in gimbal lock, a copy is kept, or else respelled nearest to the frame before" (seed: Int) {
+  var rng = random.new(seed)
+  for _ in 0..20 {
+    (joint, previous) = (any_gimbal(edit rng), any_angles(edit rng))
+    lock = 180.0 * F64(rng.below(4)) - 270.0
+    written = joint.order.angles(any_angle(edit rng), lock, any_angle(edit rng))
+    wanted = joint.fit_written(written, previous).wanted
+    expect matrix(wanted, joint.order).degrees_from(matrix(written, joint.order)) < 1e-6
+
+    if total_outside(joint.limits, wanted) < total_outside(joint.limits, written) - 1e-5 {
+      expect better_spelling(joint.model(), wanted, previous) == none
+      expect spelling_nearer_to(joint.model(), written, wanted, previous) == none
+    } else {
+      expect is_near(wanted, written) and better_spelling(joint.model(), written, written) == none
+    }
   }
 }
 

@@ -20,6 +20,25 @@ pub fn better_spelling(joint: Joint, chosen: Angles, previous: Angles) -> Angles
   none
 }
 
+// Returns a spelling that suits the limits and `previous` as well as `chosen` does, and is nearer to
+// what was written.
+pub fn spelling_nearer_to(joint: Joint, written: Angles, chosen: Angles, previous: Angles) -> Angles? {
+  for rival in rivals(joint, chosen, previous) {
+    Angles { x, y, z } = best_windings(joint.limits, rival, previous)
+    for way in 0..27 {
+      turns = [way % 3, way / 3 % 3, way / 9].map(side => 360.0 * F64(side - 1))
+      wound = Angles { x: x + turns[0], y: y + turns[1], z: z + turns[2] }
+      if distance(wound, previous) < distance(chosen, previous) + noise
+          and total_outside(joint.limits, wound) < total_outside(joint.limits, chosen) + noise
+          and distance(wound, written) < distance(chosen, written) - 1e-4 {
+        return wound
+      }
+    }
+  }
+
+  none
+}
+
 // True if some other spelling of these angles passes the limits by less than they do.
 pub fn has_spelling_further_in(joint: Joint, angles: Angles) -> Bool {
   [angles, other_spelling(joint, angles)].any(spelling => {
