@@ -76,6 +76,9 @@ If I ask for rounding, rules 3, 5, 7, 8 and 11 and the tolerance are about the a
   Others are clamped as they were written, unless another spelling passes the limits less. They keep
   the whole turns that they were written with, but an axis that the nearest pose moves by over 135
   degrees may go the other way around, toward the frame before.
+- If a copied joint is respelled in gimbal lock, then of the spellings that pass the limits least,
+  it takes the nearest to the frame before (or to the rest pose, in the first frame), whole turns
+  included. Among equally near ones, it takes the nearest to what I wrote.
 - Orders that repeat an axis, such as ZXZ, aren't accepted, since limits and angles are per axis.
 - A name map may repeat a pair, but may not give one target joint two sources.
 

@@ -212,7 +212,7 @@ test "between identical skeletons, a bend that's written turned over is respelle
 
   clip = transfer(knee, knee, matching_names(knee, knee), frames)
   expect clip.report.hits == []
-  expect is_near(clip.frames[1][0], Angles { x: 90.0, y: 715.0, z: 5.0 })
+  expect is_near(clip.frames[1][0], Angles { x: 90.0, y: 720.0 })
   expect is_near(clip.frames[2][0], Angles { x: 100.0, y: 720.0 })
 }
 

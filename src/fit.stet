@@ -73,16 +73,20 @@ pub fn Gimbal.fit_written(self, given: Angles, previous: Angles) -> Fit {
 // Returns what a copied joint's clamped angles are wound toward. It leans from the written angles
 // to `previous`, so that an axis that's moved by about half a turn doesn't flip between its sides.
 fn written_anchor(written: Angles, previous: Angles) -> Angles {
-  lean = 180.0 - max_shift
+  lean(written, previous, 180.0 - max_shift)
+}
+
+// Moves each angle toward its goal, by no more than `most` degrees.
+fn lean(from: Angles, goal: Angles, most: F64) -> Angles {
   Angles {
-    x: previous.x.clamp(written.x - lean, written.x + lean),
-    y: previous.y.clamp(written.y - lean, written.y + lean),
-    z: previous.z.clamp(written.z - lean, written.z + lean),
+    x: goal.x.clamp(from.x - most, from.x + most),
+    y: goal.y.clamp(from.y - most, from.y + most),
+    z: goal.z.clamp(from.z - most, from.z + most),
   }
 }
 
 fn Gimbal.respell(self, given: Angles, previous: Angles) -> Angles {
-  if @degrees_from_lock(given) <= rounding { return @spell_locked(given, given) }
+  if @degrees_from_lock(given) <= rounding { return @respell_locked(given, previous) }
 
   (kept, other) = (@wind(given, given), @wind(@flip(given), previous))
   gain = @cost(kept, previous).outside - @cost(other, previous).outside
@@ -162,17 +166,8 @@ fn Gimbal.lock_sign(self, angles: Angles) -> F64 {
   if is_cyclic == is_up { 1.0 } else { -1.0 }
 }
 
-// In gimbal lock, the outer axes can split their turn in any way. If some split is within the
-// limits, then so is one that leaves an axis where it was or puts it at the end of its range.
 fn Gimbal.spell_locked(self, plain: Angles, previous: Angles) -> Angles {
-  sign = @lock_sign(plain)
-  middle = plain.about(@order.middle)
-  total = plain.about(@order.first) + sign * plain.about(@order.last)
-
-  var splits = @stops(@order.last, previous).map(last => (total - sign * last, last))
-  for first in @stops(@order.first, previous) { splits.push((first, sign * (total - first))) }
-
-  spellings = splits.map(((first, last)) => @wind(@order.angles(first, middle, last), previous))
+  spellings = @splits(plain, [previous]).map(split => @wind(split, previous))
   var best = spellings.first() else panic("each axis has a stop")
   for angles in spellings {
     if @cost(angles, previous).is_below(@cost(best, previous)) { best = angles }
@@ -181,9 +176,49 @@ fn Gimbal.spell_locked(self, plain: Angles, previous: Angles) -> Angles {
   best
 }
 
-fn Gimbal.stops(self, axis: Axis, previous: Angles) -> List<F64> {
-  range = @limits.about(axis) else return [previous.about(axis)]
-  [previous.about(axis), range.low, range.high]
+// Keeps `given` unless another spelling passes the limits less. Of those that pass them least, this
+// takes the nearest to `previous`, and among equally near ones, the nearest to `given`.
+fn Gimbal.respell_locked(self, given: Angles, previous: Angles) -> Angles {
+  // This sends an axis that's half a turn from `previous` to the side where it was written.
+  anchor = lean(previous, given, rounding / 2.0)
+  written_cost = @cost(given, previous)
+  var best = given, least = written_cost
+  for split in @splits(given, [given, previous]) {
+    angles = @wind(split, anchor)
+    cost = @cost(angles, previous)
+    is_better = if cost.is_tied_with(least) {
+      @cost(angles, given).moved < @cost(best, given).moved - rounding
+    } else {
+      cost.is_below(least)
+    }
+
+    if is_better { (best, least) = (angles, cost) }
+  }
+
+  if written_cost.outside - least.outside > rounding { best } else { given }
+}
+
+// In gimbal lock, the outer axes can split their turn in any way. But of the splits that suit the
+// limits best, a nearest to these poses has an axis where one of them does or at an end of its
+// range. This returns those splits, with any whole turns.
+fn Gimbal.splits(self, locked: Angles, poses: [Angles]) -> List<Angles> {
+  sign = @lock_sign(locked)
+  middle = locked.about(@order.middle)
+  total = locked.about(@order.first) + sign * locked.about(@order.last)
+
+  var splits =
+    @stops(@order.last, poses).map(last => @order.angles(total - sign * last, middle, last))
+  for first in @stops(@order.first, poses) {
+    splits.push(@order.angles(first, middle, sign * (total - first)))
+  }
+
+  splits
+}
+
+fn Gimbal.stops(self, axis: Axis, poses: [Angles]) -> List<F64> {
+  var stops = poses.map(pose => pose.about(axis))
+  if @limits.about(axis) is some(range) { stops.extend([range.low, range.high]) }
+  stops
 }
 
 // Near gimbal lock, a slight wobble swings the outer angles widely in ways that cancel. Clamping
@@ -214,6 +249,10 @@ data Cost { outside: F64, moved: F64 }
 fn Cost.is_below(self, other: Cost) -> Bool {
   is_tied = (@outside - other.outside).abs() <= rounding
   if is_tied { @moved < other.moved } else { @outside < other.outside }
+}
+
+fn Cost.is_tied_with(self, other: Cost) -> Bool {
+  (@outside - other.outside).abs() <= rounding and (@moved - other.moved).abs() <= rounding
 }
 
 fn Gimbal.cost(self, angles: Angles, previous: Angles) -> Cost {

@@ -20,9 +20,14 @@ pub fn better_spelling(joint: Joint, chosen: Angles, previous: Angles) -> Angles
   none
 }
 
-// Returns a spelling that suits the limits and `previous` as well as `chosen` does, and is nearer to
-// what was written.
-pub fn spelling_nearer_to(joint: Joint, written: Angles, chosen: Angles, previous: Angles) -> Angles? {
+// Returns a spelling that suits the limits and `previous` as well as `chosen` does, and is nearer
+// to what was written.
+pub fn spelling_nearer_to(
+  joint: Joint,
+  written: Angles,
+  chosen: Angles,
+  previous: Angles,
+) -> Angles? {
   for rival in rivals(joint, chosen, previous) {
     Angles { x, y, z } = best_windings(joint.limits, rival, previous)
     for way in 0..27 {
