@@ -294,7 +294,7 @@ fn any_range(edit rng: Rng) -> Range? {
   low = any_angle(edit rng)
   match rng.below(8) {
     0 | 1 => none
-    2 => Range(low.round(), low.round() + [0.0, 359.0, 360.0, 500.0][rng.below(4)])
+    2 => Range(low.round(), low.round() + [0.0, 359.0, 360.0 - 1e-9, 360.0, 500.0][rng.below(5)])
     3 => Range(90.0 - low.abs() / 2.0, 90.0 + low.abs() / 2.0)  // Its two spellings tie.
     else => Range(low, low + any_angle(edit rng).abs())
   }
@@ -421,6 +421,38 @@ test "a hinge with one limit stops at it, however it rests" (seed: Int) {
     fit = joint.pose(pose, resting)
     expect joint.hit_axes(fit.wanted) == [axis]
     expect matrix(fit.angles, order).degrees_from(matrix(limits.clamp(pose), order)) < 1e-4
+  }
+}
+
+// Returns a range of a full turn, and one that's short of it by up to 0.00001 degrees.
+fn any_full_turns(edit rng: Rng) -> (Range, Range) {
+  low = F64(rng.below(7200) - 5400) / 10.0
+  short = match rng.below(3) {
+    0 => Range(low.to_radians().to_degrees(), (low + 360.0).to_radians().to_degrees())
+    1 => Range(low, low + 359.99999)
+    else => Range(low + 5e-6 * rng.float(), low + 360.0 - 5e-6 * rng.float())
+  }
+
+  (Range(low, low + 360.000001), short)
+}
+
+test "a range that's a hair short of a full turn acts as one, and is still kept to" (seed: Int) {
+  var rng = random.new(seed)
+  for _ in 0..20 {
+    var full = any_gimbal(edit rng), short = copy full
+    if rng.below(3) > 0 { (full.limits.x, short.limits.x) = any_full_turns(edit rng) }
+    if rng.below(3) > 0 { (full.limits.y, short.limits.y) = any_full_turns(edit rng) }
+    if rng.below(3) > 0 { (full.limits.z, short.limits.z) = any_full_turns(edit rng) }
+
+    // These aren't round, so no tie can fall another way.
+    (pose, previous) = (any_pose_in(edit rng, Limits {}), any_pose_in(edit rng, Limits {}))
+    for (expected, fit) in [
+      (full.pose(pose, previous), short.pose(pose, previous)),
+      (full.fit_written(pose, previous), short.fit_written(pose, previous)),
+    ] {
+      expect short.hit_axes(fit.wanted) == full.hit_axes(expected.wanted)
+      expect short.limits.allows(fit.angles) and distance(fit.angles, expected.angles) < 1e-4
+    }
   }
 }
 

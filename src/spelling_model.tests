@@ -68,7 +68,10 @@ pub fn is_evasion(joint: Joint, angles: Angles, previous: Angles) -> Bool {
 
 pub fn limit_count(limits: Limits) -> Int { Axis.all.count(axis => is_limited(limits.about(axis))) }
 
-fn is_limited(limit: Range?) -> Bool { limit is some(range) and range.high - range.low < 360.0 }
+// Widths are read to 9 places, since 152.3 to 512.29999 isn't exactly 359.99999 as F64s.
+fn is_limited(limit: Range?) -> Bool {
+  limit is some(range) and ((range.high - range.low) * 1e9).round() < 359_999_990_000.0
+}
 
 fn is_turned_over(joint: Joint, axis: Axis, angles: Angles) -> Bool {
   (angle, rest) = (angles.about(axis), joint.rest.about(axis))
