@@ -40,8 +40,9 @@ If I ask for rounding, rules 3, 5, 7, 8 and 11 and the tolerance are about the a
   joint may rest outside them.
 - In the plain transfer, an unmapped source joint's motion is left out, and doesn't pass to its
   children. The report names the joint.
-- Only a range of 360 degrees or more counts as no limit, so very wide limits on a knee's other axes
-  can let it bend backward.
+- A range counts as no limit if it's a full turn or more, or short of one by 0.00001 degrees or
+  less. Angles still stay inside it. Any narrower range is a limit, so very wide limits on a knee's
+  other axes can let it bend backward, even with no hit.
 - A rotation can be spelled by several sets of angles. The one that passes the limits least is used,
   and among equals, the nearest to the frame before (or to the rest pose, in the first frame). Two
   that pass the limits by amounts within 0.00001 degrees of each other are equals.

@@ -169,9 +169,11 @@ however deep the trees are. Finding a nearest pose adds about a second for every
   or cuts to it, and stays clamped until it leaves such poses. Give it a limit on a second axis,
   even one as wide as -179 to 179, or lead into the pose from rest over a few frames.
 - **Only a range of a full turn counts as no limit,** so very wide limits on a knee's other axes can
-  let it bend backward. With x from 0 to 150, and y and z from -170 to 170, a bend of -40 turns the
-  knee over, and the hit is on y and z. Narrow those two to the play that the knee really has, or
-  take their limits off.
+  let it bend backward, **even with no hit at all.** With x from 0 to 150 and z from 0 to 359.9, a
+  bend of -40 comes out as (140, -180, 180), and nothing is reported. With y and z from -170 to 170,
+  it turns the knee over too, and the hit is on y and z. Narrow those two to the play that the knee
+  really has, or take their limits off. A range that's short of a full turn by 0.00001 degrees or
+  less, as one from radians can be, does count as a full turn, and angles still stay inside it.
 - **Between like joints, a pinned one's angles can jump while its rotation doesn't.** They're copied
   as written, but while it makes up for a hit, they're spelled nearest to the frame before. So a
   foot that's written at 370 is near 10 if the clip starts with the knee clamped, until the knee is

@@ -28,6 +28,10 @@ const max_step = 45.0
 // Within this many degrees of gimbal lock, a wobble may be what has turned the outer axes over.
 const swing_zone = 45.0
 
+// A range that's at least this wide counts as a full turn. The 1e-9 lets in one that's written as
+// just `rounding` short, such as 152.3 to 512.29999, whose F64s are a hair closer than that.
+const full_turn = 360.0 - rounding - 1e-9
+
 // What the angles of one joint are measured by.
 pub data Gimbal { order: Order, rest: Angles, limits: Limits }
 
@@ -304,7 +308,7 @@ fn overshoot(limit: Range?, angle: F64) -> F64 {
 // A range of a full turn rules nothing out.
 fn is_free(limit: Range?) -> Bool {
   range = limit else return true
-  range.high - range.low >= 360.0
+  range.high - range.low >= full_turn
 }
 
 // The axes on which an angle is more than 0.00001 degrees outside its range, in order.
