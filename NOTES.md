@@ -5,6 +5,11 @@
   added it doesn't say, so rule 1 wins. To 0 places, a joint that's at its limit of 120.5 gets 120
   and not 121. If a range has no number with that many places, as 0.2 to 0.4 has no whole one, the
   angle isn't rounded, and nothing reports that. Should such a call be refused instead?
+- Should a joint that rests outside its limits share its first move evenly? If it's clamped into
+  gimbal lock, its outer axes share the move from where its limits would clamp its rest, or rarely
+  take another split that's as near. With x and z from 0 to 100, y held at 90 and a rest of
+  (-20, 90, 0), a copied (30, 80, 30) gives (30, 90, 30), where an even share is (20, 90, 40). The
+  rotation is the same. It's left as it is, since the last ticket changes no other answer.
 
 ## Rules that must always hold
 1. No joint is ever posed outside its limits, even by rounding. Clamping an angle gives a value

@@ -451,7 +451,13 @@ test "a range that's a hair short of a full turn acts as one, and is still kept 
       (full.fit_written(pose, previous), short.fit_written(pose, previous)),
     ] {
       expect short.hit_axes(fit.wanted) == full.hit_axes(expected.wanted)
-      expect short.limits.allows(fit.angles) and distance(fit.angles, expected.angles) < 1e-4
+      expect short.limits.allows(fit.angles)
+      expect matrix(fit.angles, full.order).degrees_from(matrix(expected.angles, full.order)) < 1e-4
+      expect distance(fit.angles, previous).is_near(distance(expected.angles, previous), 1e-4)
+
+      // From outside the limits, equally near splits of gimbal lock aren't settled (see NOTES.md).
+      is_open = full.degrees_from_lock(expected.angles) < 1e-4 and not full.limits.allows(previous)
+      expect is_open or distance(fit.angles, expected.angles) < 1e-4
     }
   }
 }
