@@ -46,3 +46,23 @@ test "in gimbal lock, a copied joint is clamped as written if no spelling passes
   expect poses_of(clip) == [Angles { ..pose, y: 80.0 }]
   expect hits_of(clip) == ["0 [y]"] and wanted_of(clip) == [pose]
 }
+
+test "near gimbal lock, a clamped joint's free axis goes the short way around" {
+  target = lone(limits: Limits { x: Range(0.0, 60.0) })
+  clip = carry(lone(:xzy), target, [xyz(209.0, 85.0, 0.0), xyz(211.0, 85.0, 0.0)])
+  expect poses_of(clip) == [xyz(60.0, 85.0, 132.444), xyz(0.0, 85.0, 227.556)]
+  expect hits_of(clip) == ["0 [x]", "1 [x]"]
+  expect wanted_of(clip) == [xyz(209.0, 85.0, 0.0), xyz(-149.0, 85.0, 0.0)]
+}
+
+test "near gimbal lock, a copied joint's free axis keeps the turns that it was written with" {
+  target = lone(limits: Limits { x: Range(0.0, 60.0) })
+  clip = carry(lone(), target, [xyz(209.0, 85.0, 0.0), xyz(211.0, 85.0, 0.0)])
+  expect poses_of(clip) == [xyz(60.0, 85.0, 132.444), xyz(0.0, 85.0, -132.444)]
+}
+
+test "near gimbal lock, a free axis that clamping doesn't move keeps the angle that it wanted" {
+  target = lone(limits: Limits { y: Range(0.0, 80.0) })
+  clip = carry(lone(:xzy), target, [xyz(each(180.0, -180.0), 85.0, 0.0)])
+  expect poses_of(clip) == wanted_of(clip).map(wanted => Angles { ..wanted, y: 80.0 })
+}
