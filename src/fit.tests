@@ -621,3 +621,16 @@ test "the nearest pose keeps the whole turns of the frame before, or those writt
     expect (angle - written).abs() < if is_toward_previous { 225.0001 } else { 180.0001 }
   }
 }
+
+test "however a converted joint is clamped, no whole turn is nearer to the frame before" (
+  seed: Int,
+) {
+  var rng = random.new(seed)
+  for _ in 0..40 {
+    joint = any_gimbal_with(edit rng, rng.below(4))
+    (pose, previous) = (joint.any_request(edit rng), any_angles(edit rng))
+    angles = joint.pose(pose, previous).angles
+    wound = best_windings(joint.limits, angles, previous)
+    expect distance(angles, previous) < distance(wound, previous) + 1e-4
+  }
+}
