@@ -73,7 +73,8 @@ If I ask for rounding, rules 3, 5, 7, 8 and 11 and the tolerance are about the a
   rest pose, in the first frame), by the sum of their differences. Two axes that could split a move
   in any way share it evenly, as far as their ranges let them. Poses whose turns from the wanted
   rotation differ by 0.00001 degrees or less are equals, unless an axis could still go nearer.
-- An axis with room for whole turns takes those that bring it nearest to the frame before.
+- An axis with room for whole turns takes those that bring it nearest to the frame before, even
+  after clamping has moved it.
 - Two joints are alike if they have the same order, their own rest angles are the same but for whole
   turns, and they face the same way in the world at rest. A difference of 0.00001 degrees or less is
   floating-point error, and doesn't count. A joint whose own rest has another spelling, as

@@ -53,7 +53,9 @@ pub fn Gimbal.fit(self, rotation: Rotation, previous: Angles) -> Fit {
     @choose(@wind(plain, previous), @wind(@flip(plain), previous), previous)
   }
 
-  if not @takes_nearest(wanted) { return Fit { angles: @clamp(wanted), wanted } }
+  if not @takes_nearest(wanted) {
+    return Fit { angles: @clamp(wanted, anchor: previous), wanted }
+  }
 
   // Beside gimbal lock, `wanted` shifts a little with `previous`, which could flip a held pose.
   Fit { angles: @nearest_pose(plain, previous, anchor: previous), wanted }
@@ -70,7 +72,10 @@ pub fn Gimbal.fit_written(self, given: Angles, previous: Angles) -> Fit {
   claim if passed_axes(@limits, given).is_empty() { identical(result.wanted, given) }
 
   wanted = if @hit_axes(given).is_empty() { given } else { @respell(given, previous) }
-  if not @takes_nearest(wanted) { return Fit { angles: @clamp(wanted), wanted } }
+  if not @takes_nearest(wanted) {
+    return Fit { angles: @clamp(wanted, anchor: wanted), wanted }
+  }
+
   Fit { angles: @nearest_pose(given, previous, anchor: written_anchor(wanted, previous)), wanted }
 }
 
@@ -102,11 +107,12 @@ fn Gimbal.takes_nearest(self, wanted: Angles) -> Bool {
   not @hit_axes(wanted).is_empty() and @free_axes().size < 2
 }
 
-fn Gimbal.clamp(self, wanted: Angles) -> Angles {
+// A free axis that this moves takes the whole turns that bring it nearest to `anchor`.
+fn Gimbal.clamp(self, wanted: Angles, anchor: Angles) -> Angles {
   claim @limits.allows(result)
   claim if passed_axes(@limits, wanted).is_empty() { is_trimmed(@limits, wanted, result) }
 
-  @limits.clamp(@share_overshoot(wanted))
+  @limits.clamp(@share_overshoot(wanted, anchor))
 }
 
 fn Gimbal.free_axes(self) -> List<Axis> { Axis.all.filter(axis => is_free(@limits.about(axis))) }
@@ -228,7 +234,7 @@ fn Gimbal.stops(self, axis: Axis, poses: [Angles]) -> List<F64> {
 // Near gimbal lock, a slight wobble swings the outer angles widely in ways that cancel. Clamping
 // them apart would leave the difference as a twitch, so each takes up what the other has to drop.
 // That fades out toward the edge of the zone, so that a joint doesn't jump as it enters.
-fn Gimbal.share_overshoot(self, angles: Angles) -> Angles {
+fn Gimbal.share_overshoot(self, angles: Angles, anchor: Angles) -> Angles {
   distance = @degrees_from_lock(angles) / lock_zone
   if distance >= 1.0 or @hit_axes(angles).is_empty() { return angles }
 
@@ -237,12 +243,23 @@ fn Gimbal.share_overshoot(self, angles: Angles) -> Angles {
   (first, last) = (angles.about(@order.first), angles.about(@order.last))
   new_last = take_up(last_limit, last, share * (first - limits.clamp_to(first_limit, first)))
   new_first = take_up(first_limit, first, share * (last - nearest_turn(new_last, last)))
-  @order.angles(new_first, angles.about(@order.middle), new_last)
+  @order.angles(
+    rewind(first_limit, new_first, anchor.about(@order.first)),
+    angles.about(@order.middle),
+    rewind(last_limit, new_last, anchor.about(@order.last)),
+  )
 }
 
 // Turns an axis on from the angle that it wanted, as far as its limit lets it.
 fn take_up(limit: Range?, wanted: F64, degrees: F64) -> F64 {
   limits.clamp_to(limit, wind_angle(limit, wanted + degrees, wanted))
+}
+
+// Adds the whole turns that bring an angle nearest to `anchor`, within its range. On a tie it stays
+// as it is, so that it doesn't part from the wanted angle for nothing.
+fn rewind(limit: Range?, angle: F64, anchor: F64) -> F64 {
+  wound = bring_angle_within(limit, angle, anchor)
+  if (wound - anchor).abs() < (angle - anchor).abs() - rounding { wound } else { angle }
 }
 
 // The degrees by which an angle, or all three, pass their limits, and by which they've moved.
