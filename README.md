@@ -159,10 +159,27 @@ A clip of 100 joints and 100,000 frames takes about 4 seconds on one core, with 
 however deep the trees are. Finding a nearest pose adds about a second for every 100,000 hits.
 
 ## Limits of the package
-- **A clamped joint can still jump when its source is far outside the limits,** between two poses
+- **A joint's angles can jump with no hit, even if the motion is smooth.** A rotation that the joint
+  can reach is kept, even if that takes other angles, since the input can't tell whether you'd
+  rather stop at the limit. With x from -270 to 270, the frames 270 and 271 give 270 and -89. With
+  every axis from -120 to 120, (100, 120, 100) and (100, 121, 100) end at (-80, 59, -80). Motion
+  that stays within the limits can jump too, if it starts far from rest: on that first joint, a
+  converted x that falls from 200 starts at -160, and goes from -270 to 89. And near gimbal lock, a
+  small turn can swing the first and last angles widely. **If you drive a robot:**
+  - Before you play a clip, compare each angle with the frame before, in every frame and not just
+    those with hits. Compare the first frame with where the robot is. Refuse a step that's too large
+    for it, or take it slowly. Only this catches every jump.
+  - To have a joint stop with a hit, narrow its limits until no pose fits them in two ways. Keep the
+    middle axis within -80 to 80, and each other range within 340 degrees, if no angle moves over 10
+    degrees a frame. It can still jump in a frame that has a hit, or in the next.
+  - Between like joints, you can stop at a wide limit by clamping the source's angles yourself, with
+    the target's `limits.clamp(angles)`. That isn't reported as a hit.
+  - Lead into the clip from rest over a few frames, and send it in one call, since each call starts
+    from rest.
+- **A clamped joint can jump when its source is far outside the limits,** between two poses
   that are about equally near. A hinge from -30 to 30 changes ends as its source passes 180. Its
   angles can also jump while its rotation hardly does, near gimbal lock or where the limits allow
-  both ways to spell a pose. So look over the frames that have hits.
+  both ways to spell a pose.
 - **A joint with a limit on one axis may only turn both other axes over smoothly,** by up to 45
   degrees a frame, since the input can't tell a jump to such a pose from a knee that bends backward.
   So an XYZ shoulder with only x limited, from 0 to 60, is clamped if a clip starts at (40, 100, 100)
@@ -237,9 +254,10 @@ rounded. That's only tested.
 - **That a lined-up joint meets its aim,** and wants the right rotation when it's below a hit,
   pinned or not. The same matrices check that on random trees, name maps, stances and pins.
 - **Which angles spell a rotation,** against a model that tries the other spellings. So it's only
-  tested that a pose which the joint can reach isn't reported as a hit, and that smooth motion
-  within the limits gives smooth curves. NOTES.md gives the rules, with exceptions for a joint that
-  has a limit on just one axis.
+  tested that a pose which the joint can reach isn't reported as a hit, and that a joint follows
+  angles that start at its rest and move in small steps within its limits, outside gimbal lock.
+  Other smooth motion can jump (see "Limits of the package"). NOTES.md gives the rules, with
+  exceptions for a joint that has a limit on just one axis.
 - **That a clamped joint with two or three limits takes the nearest pose,** on random joints against
   a plain search with matrices, which finds none that's nearer by more than the tolerance. The
   choice among equally near poses, and their whole turns, are only tested too. What's proved of
