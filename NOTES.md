@@ -1,10 +1,6 @@
 # Notes
 
 ## Open questions
-- What should rounding do where the nearest number is outside a joint's limits? The ticket that
-  added it doesn't say, so rule 1 wins. To 0 places, a joint that's at its limit of 120.5 gets 120
-  and not 121. If a range has no number with that many places, as 0.2 to 0.4 has no whole one, the
-  angle isn't rounded, and nothing reports that. Should such a call be refused instead?
 - Should a joint that rests outside its limits share its first move evenly? If it's clamped into
   gimbal lock, its outer axes share the move from where its limits would clamp its rest, or rarely
   take another split that's as near. With x and z from 0 to 100, y held at 90 and a rest of
@@ -115,6 +111,8 @@ If I ask for rounding, rules 3, 5, 7, 8 and 11 and the tolerance are about the a
 - If that number is outside the joint's limits, the angle goes to the nearest one on its other side.
   If that would break rule 1 or 10, the angle isn't rounded. Rule 10 is judged by subtracting two
   F64s, so at a lower limit of 1e-20, which leaves a whole degree to 1, the angle stays at 1e-20.
+- A call isn't refused if a range has no number with that many places, as 0.2 to 0.4 has no whole
+  one. The limits win, the angle is left unrounded, and the report doesn't change.
 - A rounded zero is never negative.
 - A joint that stays at rest keeps its rest angles as I wrote them.
 - Each frame is worked out from the unrounded frame before, so rounding doesn't build up.

@@ -128,7 +128,8 @@ fn main() {
   zero is never negative. A joint that stays at rest keeps its rest angles as you wrote them.
 - **The limits still hold.** If the nearest number is past a limit, the angle goes the other way, so
   at a limit of 120.5 it's 120 to 0 places. If its range has no such number less than a unit away,
-  as with 0.2 to 0.4, it isn't rounded. So write limits with no more places than you ask for.
+  as with 0.2 to 0.4, it isn't rounded, and neither an error nor the report says so. So write limits
+  with no more places than you ask for.
 - **Rounding comes last, and doesn't build up.** It isn't a hit, a hit's wanted angles aren't
   rounded, and a pinned joint doesn't make up for it. What this page says of the tolerance, aims,
   the nearest pose and exact copies is about the angles before rounding.
