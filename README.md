@@ -229,6 +229,9 @@ that a joint follows its source, and that stances and pins do their jobs.
   limits by more than 0.00001 degrees. The hit holds those angles and just the axes that passed.
   With no hit, the joint has those angles, give or take that 0.00001 degrees.
 - There are no other hits, none is listed twice, and they're in order of frame and then of joint.
+- In `transfer`, a joint that's found to be like its source gets the source's angles exactly,
+  whenever they're within its limits. Finding which joints are alike is only tested, but for the
+  next case.
 - In `transfer`, between skeletons built from the same list of joints, a joint that's mapped to
   itself gets its angles back exactly, with no hit, whenever they're within its limits. If they pass
   by 0.00001 degrees or less, they're only clamped by that much, and there's still no hit.

@@ -176,6 +176,21 @@ fn transfer_unrounded(
     }
   }
 
+  // Between like joints, angles within the limits come back exactly.
+  claim if succeeds {
+    every number, frame in frames {
+      every to, joint in target.joints() {
+        every from, leader in source.joints() {
+          if names.has((leader.name, joint.name))
+              and Mapping(source, from, target, to).is_direct
+              and joint.limits.allows(frame[from]) {
+            identical(result.frames[number][to], frame[from])
+          }
+        }
+      }
+    }
+  }
+
   // Between skeletons of the same joints, angles within the limits come back exactly, with no hit.
   claim if succeeds and identical(source.joints(), target.joints()) {
     every number, frame in frames {
