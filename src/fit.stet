@@ -208,27 +208,33 @@ fn Gimbal.respell_locked(self, given: Angles, previous: Angles) -> Angles {
   if written_cost.outside - least.outside > rounding { best } else { given }
 }
 
-// In gimbal lock, the outer axes can split their turn in any way. But of the splits that suit the
-// limits best, a nearest to these poses has an axis where one of them does or at an end of its
-// range. This returns those splits, with any whole turns.
+// In gimbal lock, the outer axes can split their turn in any way. This returns the splits that put
+// an axis where one of `poses` has it, or at an end of its range. Between those, every cost changes
+// steadily, so the best split is among them. They still have to be wound.
 fn Gimbal.splits(self, locked: Angles, poses: [Angles]) -> List<Angles> {
   sign = @lock_sign(locked)
   middle = locked.about(@order.middle)
   total = locked.about(@order.first) + sign * locked.about(@order.last)
 
-  var splits =
-    @stops(@order.last, poses).map(last => @order.angles(total - sign * last, middle, last))
-  for first in @stops(@order.first, poses) {
-    splits.push(@order.angles(first, middle, sign * (total - first)))
-  }
-
+  var splits = List<Angles>()
+  splits.reserve(2 * (poses.size + 2))
+  @visit_stops(
+    @order.last,
+    poses,
+    last => splits.push(@order.angles(total - sign * last, middle, last)),
+  )
+  @visit_stops(
+    @order.first,
+    poses,
+    first => splits.push(@order.angles(first, middle, sign * (total - first))),
+  )
   splits
 }
 
-fn Gimbal.stops(self, axis: Axis, poses: [Angles]) -> List<F64> {
-  var stops = poses.map(pose => pose.about(axis))
-  if @limits.about(axis) is some(range) { stops.extend([range.low, range.high]) }
-  stops
+fn Gimbal.visit_stops(self, axis: Axis, poses: [Angles], visit: fn(F64)) {
+  for pose in poses { visit(pose.about(axis)) }
+  range = @limits.about(axis) else return
+  for end in [range.low, range.high] { visit(end) }
 }
 
 // Near gimbal lock, a slight wobble swings the outer angles widely in ways that cancel. Clamping
