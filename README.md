@@ -170,17 +170,17 @@ however deep the trees are. Finding a nearest pose adds about a second for every
   - Before you play a clip, compare each angle with the frame before, in every frame and not just
     those with hits. Compare the first frame with where the robot is. Refuse a step that's too large
     for it, or take it slowly. Only this catches every jump.
-  - To have a joint stop with a hit, narrow its limits until no pose fits them in two ways. Keep the
-    middle axis within -80 to 80, and each other range within 340 degrees, if no angle moves over 10
-    degrees a frame. It can still jump in a frame that has a hit, or in the next.
+  - To have a joint stop with a hit, narrow its limits until no pose fits them in two ways. If no
+    angle moves by over 10 degrees a frame, keep the middle axis within -80 to 80, and make no other
+    range wider than 340 degrees. It can still jump in a frame that has a hit, or in the next.
   - Between like joints, you can stop at a wide limit by clamping the source's angles yourself, with
     the target's `limits.clamp(angles)`. That isn't reported as a hit.
   - Lead into the clip from rest over a few frames, and send it in one call, since each call starts
     from rest.
-- **A clamped joint can jump when its source is far outside the limits,** between two poses
-  that are about equally near. A hinge from -30 to 30 changes ends as its source passes 180. Its
-  angles can also jump while its rotation hardly does, near gimbal lock or where the limits allow
-  both ways to spell a pose.
+- **A clamped joint can jump when its source is far outside the limits,** between two poses that are
+  about equally near. A hinge from -30 to 30 changes ends as its source passes 180. Its angles can
+  also jump while its rotation hardly does, near gimbal lock or where the limits allow both ways to
+  spell a pose.
 - **A joint with a limit on one axis may only turn both other axes over smoothly,** by up to 45
   degrees a frame, since the input can't tell a jump to such a pose from a knee that bends backward.
   So an XYZ shoulder with only x limited, from 0 to 60, is clamped if a clip starts at (40, 100, 100)
