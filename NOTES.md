@@ -1,12 +1,5 @@
 # Notes
 
-## Open questions
-- Should a joint that rests outside its limits share its first move evenly? If it's clamped into
-  gimbal lock, its outer axes share the move from where its limits would clamp its rest, or rarely
-  take another split that's as near. With x and z from 0 to 100, y held at 90 and a rest of
-  (-20, 90, 0), a copied (30, 80, 30) gives (30, 90, 30), where an even share is (20, 90, 40). The
-  rotation is the same. It's left as it is, since the last ticket changes no other answer.
-
 ## Rules that must always hold
 1. No joint is ever posed outside its limits, even by rounding. Clamping an angle gives a value
    inside the range.
@@ -68,7 +61,8 @@ If I ask for rounding, rules 3, 5, 7, 8 and 11 and the tolerance are about the a
 - Among equally near poses, it takes the one whose angles are nearest to the frame before (or to the
   rest pose, in the first frame), by the sum of their differences. Two axes that could split a move
   in any way share it evenly, as far as their ranges let them. Poses whose turns from the wanted
-  rotation differ by 0.00001 degrees or less are equals, unless an axis could still go nearer.
+  rotation differ by 0.00001 degrees or less are equals, unless an axis could still go nearer. A
+  joint that rests outside its limits may share its first move unevenly, with the same rotation.
 - An axis with room for whole turns takes those that bring it nearest to the frame before, even
   after clamping has moved it.
 - Two joints are alike if they have the same order, their own rest angles are the same but for whole
