@@ -1,24 +1,16 @@
 import ./src/model { is_near, matrix }
+import ./tests/cases { by_plain, carry, carry_one, hits_of, lone }
 
 fn rig(names: [Str]) -> Skeleton { Skeleton(names.map(name => Joint { name, order: :xyz })) }
 
-fn lone(order: Order, rest: Angles = Angles {}, limits: Limits = Limits {}) -> Skeleton {
-  Skeleton([Joint { name: "knee", order, rest, limits }])
-}
-
-// Retargets one frame between two skeletons of one joint.
-fn carry(source: Skeleton, target: Skeleton, angles: Angles) -> Angles {
-  transfer(source, target, [("knee", "knee")], [[angles]]).frames[0][0]
-}
-
 test "a rotation is rewritten in the target's order" {
-  written = carry(lone(:xyz), lone(:yxz), Angles { x: 90.0, z: 30.0 })
+  written = carry_one(lone(:xyz), lone(:yxz), Angles { x: 90.0, z: 30.0 })
   expect is_near(written, Angles { x: 90.0, y: -30.0 })
 }
 
 test "the source's rest pose gives the target's" {
   (from, to) = (Angles { x: 10.0, y: 20.0, z: 30.0 }, Angles { x: -170.0, y: 100.0, z: 400.0 })
-  expect is_near(carry(lone(each(Order.all), from), lone(each(Order.all), to), from), to)
+  expect is_near(carry_one(lone(each(Order.all), from), lone(each(Order.all), to), from), to)
 }
 
 test "a joint whose parent is turned at rest bends about the same line in the world" {
@@ -28,37 +20,37 @@ test "a joint whose parent is turned at rest bends about the same line in the wo
     Joint { name: "shin", parent: "thigh", order: :xyz },
   ])
 
-  clip = transfer(lone(:zxy), target, [("knee", "shin")], [[Angles { x: 40.0 }]])
+  clip = transfer(lone(:zxy), target, [("joint", "shin")], [[Angles { x: 40.0 }]])
   expect clip.frames[0][0] == Angles { z: 90.0 }
   expect is_near(clip.frames[0][1], Angles { y: -40.0 })
 }
 
 test "the target's limits apply, and the source's don't" {
   stiff = lone(:xyz, limits: Limits { x: Range(0.0, 30.0) })
-  expect is_near(carry(lone(:zxy), stiff, Angles { x: 50.0 }), Angles { x: 30.0 })
-  expect is_near(carry(stiff, lone(:zxy), Angles { x: 50.0 }), Angles { x: 50.0 })
+  expect is_near(carry_one(lone(:zxy), stiff, Angles { x: 50.0 }), Angles { x: 30.0 })
+  expect is_near(carry_one(stiff, lone(:zxy), Angles { x: 50.0 }), Angles { x: 50.0 })
 }
 
 test "a spin carries on from one frame to the next" {
-  frames = List.filled_by(100, i => List.filled(1, Angles { y: 10.0 * F64(i) }))
-  clip = transfer(lone(:yxz), lone(:xyz), [("knee", "knee")], frames)
+  poses = List.filled_by(100, i => Angles { y: 10.0 * F64(i) })
+  clip = carry(lone(:yxz), lone(:xyz), poses)
   expect is_near(clip.frames[99][0], Angles { y: 990.0 })
 }
 
 test "hips with only a pitch limit can face backward and turn a cartwheel" {
   hips = lone(:yxz, limits: Limits { x: Range(-60.0, 60.0) })
-  frames = List.filled_by(13, i => List.filled(1, Angles { y: 170.0, z: 30.0 * F64(i) }))
-  clip = transfer(lone(:yzx), hips, [("knee", "knee")], frames)
-  expect clip.report.hits == []
-  for number, frame in frames { expect is_near(clip.frames[number][0], frame[0]) }
+  poses = List.filled_by(13, i => Angles { y: 170.0, z: 30.0 * F64(i) })
+  clip = carry(lone(:yzx), hips, poses)
+  expect clip.hits == []
+  for number, pose in poses { expect is_near(clip.frames[number][0], pose) }
 }
 
 test "a knee that rests turned on its middle axis doesn't bend backward" {
   rest = Angles { y: 60.0 }
   knee = lone(:xyz, rest, Limits { x: Range(0.0, 150.0) })
-  clip = transfer(lone(:zxy), knee, [("knee", "knee")], [[Angles { x: -40.0 }]])
+  clip = carry(lone(:zxy), knee, [Angles { x: -40.0 }])
   expect is_near(clip.frames[0][0], rest)
-  expect clip.report.hits.map(hit => "{hit.axes}") == ["[x]"]
+  expect hits_of(clip) == ["0 joint [x]"]
 }
 
 test "a shoulder with one limit reaches a turned-over pose by a second limit, or by a lead-in" {
@@ -67,25 +59,25 @@ test "a shoulder with one limit reaches a turned-over pose by a second limit, or
   // Its rest is another spelling of 0, so its angles aren't just copied.
   source = lone(:xyz, Angles { x: 180.0, y: 180.0, z: 180.0 })
   shoulder = lone(:xyz, limits: twist)
-  expect not is_near(carry(source, shoulder, pose), pose)
+  expect not is_near(carry_one(source, shoulder, pose), pose)
 
   wide = lone(:xyz, limits: Limits { ..twist, y: Range(-179.0, 179.0) })
-  expect is_near(carry(source, wide, pose), pose)
+  expect is_near(carry_one(source, wide, pose), pose)
 
-  frames: List<Frame> = [[Angles { y: 40.0, z: 40.0 }], [Angles { y: 80.0, z: 80.0 }], [pose]]
-  expect is_near(transfer(source, shoulder, [("knee", "knee")], frames).frames[2][0], pose)
+  poses = [Angles { y: 40.0, z: 40.0 }, Angles { y: 80.0, z: 80.0 }, pose]
+  expect is_near(carry(source, shoulder, poses).frames[2][0], pose)
 }
 
 test "a knee bends backward if its other limits are very wide, but not if they're narrow or off" {
   (bend, backward) = (Range(0.0, 150.0), Angles { x: -40.0 })
   wide = lone(:xyz, limits: Limits { x: bend, y: Range(-170.0, 170.0), z: Range(-170.0, 170.0) })
-  clip = transfer(lone(:zxy), wide, [("knee", "knee")], [[backward]])
+  clip = carry(lone(:zxy), wide, [backward])
   expect matrix(clip.frames[0][0], :xyz).degrees_from(matrix(backward, :xyz)) < 15.0
-  expect clip.report.hits.map(hit => "{hit.axes}") == ["[y, z]"]
+  expect hits_of(clip) == ["0 joint [y, z]"]
 
   play = each(none, some(Range(-30.0, 30.0)))
   knee = lone(:xyz, limits: Limits { x: bend, y: play, z: play })
-  expect is_near(carry(lone(:zxy), knee, backward), Angles {})
+  expect is_near(carry_one(lone(:zxy), knee, backward), Angles {})
 }
 
 test "a pose that's a hair from one that the joint can reach stays close to it" {
@@ -93,12 +85,12 @@ test "a pose that's a hair from one that the joint can reach stays close to it" 
   pose = Angles { x: 90.0, y: -89.99, z: 134.0 }
   expect matrix(pose, :xyz).degrees_from(matrix(Angles { y: -90.0, z: 44.0 }, :xyz)) < 0.02
 
-  written = carry(lone(:xyz), lone(:xyz, limits: limits), pose)
+  written = carry_one(lone(:xyz), lone(:xyz, limits: limits), pose)
   expect matrix(written, :xyz).degrees_from(matrix(pose, :xyz)) < 0.1
 }
 
 test "a clip or a skeleton can be empty" {
-  expect transfer(lone(:xyz), lone(:zxy), [("knee", "knee")], []).frames.is_empty()
+  expect carry(lone(:xyz), lone(:zxy), []).frames.is_empty()
   expect transfer(rig([]), lone(:zxy), [], [[]]).frames == [[Angles {}]]
 }
 
@@ -119,7 +111,7 @@ expect tolerance == 0.0001 and max_angle == 1e9
 test "the largest angles are still converted within the tolerance" {
   (from, to) = (each(Order.all), each(Order.all))
   huge = Angles { x: max_angle, y: -max_angle, z: max_angle }  // 280 degrees past a whole turn
-  written = carry(lone(from), lone(to, Angles { x: max_angle - 280.0 }), huge)
+  written = carry_one(lone(from), lone(to, Angles { x: max_angle - 280.0 }), huge)
   exact = matrix(Angles { x: 280.0, y: -280.0, z: 280.0 }, from)
   expect matrix(written, to).degrees_from(exact) < tolerance
 }
@@ -145,17 +137,15 @@ test "the report has each joint and frame that hit a limit" {
 
   (inside, wide) = (Angles { x: 5.0 }, Angles { x: 30.0, y: 10.0, z: -45.0 })
   frames: List<Frame> = [[inside, wide], [inside, inside], [Angles { y: 21.0 }, wide]]
-  hits = transfer(rig(["a", "b"]), target, [("b", "b"), ("a", "a")], frames).report.hits
-  expect hits.map(hit => "{hit.frame} {hit.joint} {hit.axes}")
-    == ["0 b [x, z]", "2 a [y]", "2 b [x, z]"]
-  expect is_near(hits[0].wanted, wide)
+  clip = by_plain(rig(["a", "b"]), target, [("b", "b"), ("a", "a")], frames)
+  expect hits_of(clip) == ["0 b [x, z]", "2 a [y]", "2 b [x, z]"]
+  expect is_near(clip.hits[0].wanted, wide)
 }
 
 test "reaching a limit isn't a hit, but passing it by the tolerance is" {
   target = lone(:zxy, limits: Limits { x: Range(0.0, 33.3) })
-  frames: List<Frame> = [[Angles { x: 33.3 }], [Angles {}], [Angles { x: 33.3 + tolerance }]]
-  clip = transfer(lone(:xyz), target, [("knee", "knee")], frames)
-  expect clip.report.hits.map(hit => hit.frame) == [2]
+  clip = carry(lone(:xyz), target, [33.3, 0.0, 33.3 + tolerance].map(x => Angles { x }))
+  expect hits_of(clip) == ["2 joint [x]"]
 }
 
 test "identical skeletons give back the very same angles" {
@@ -183,8 +173,8 @@ test "identical skeletons still keep to their limits" {
 
 test "between identical skeletons, a knee with one limit doesn't bend backward" {
   knee = lone(each(Order.all), limits: Limits { x: Range(0.0, 150.0) })
-  expect carry(knee, knee, Angles { x: -40.0 }) == Angles {}
-  expect carry(knee, knee, Angles { x: 175.0 }) == Angles { x: 150.0 }
+  expect carry_one(knee, knee, Angles { x: -40.0 }) == Angles {}
+  expect carry_one(knee, knee, Angles { x: 175.0 }) == Angles { x: 150.0 }
 }
 
 test "between identical skeletons, a free axis doesn't jump as another leaves its limit" {
@@ -222,7 +212,7 @@ test "joints that look alike are still converted if their parents rest different
     Joint { name: "knee", parent: "thigh", order: :xyz },
   ])
 
-  clip = transfer(lone(:xyz), target, [("knee", "knee")], [[Angles { x: 40.0 }]])
+  clip = transfer(lone(:xyz), target, [("joint", "knee")], [[Angles { x: 40.0 }]])
   expect is_near(clip.frames[0][1], Angles { x: -40.0 })
 }
 
@@ -233,7 +223,7 @@ test "joints that rest alike in the world are still converted if their own rests
   ])
 
   frames: List<Frame> = [[Angles { z: 90.0 }, Angles { z: 40.0 }]]
-  clip = transfer(source, lone(:xyz, Angles { z: 90.0 }), [("knee", "knee")], frames)
+  clip = transfer(source, lone(:xyz, Angles { z: 90.0 }), [("knee", "joint")], frames)
   expect is_near(clip.frames[0][0], Angles { z: 130.0 })
 }
 
@@ -245,7 +235,8 @@ test "angles are copied between joints that rest the same way, even in different
   ])
 
   written = Angles { x: 725.0, y: 170.0, z: -0.1 }
-  expect transfer(lone(:zxy, rest), target, [("knee", "shin")], [[written]]).frames[0][1] == written
+  expect transfer(lone(:zxy, rest), target, [("joint", "shin")], [[written]]).frames[0][1]
+    == written
 }
 
 test "an error's message says where the fault is" {

@@ -1,9 +1,9 @@
 // Tries how a joint's angles move from frame to frame, in and near gimbal lock.
-import retarget { Angles, Clip, Limits, Range }
-import ./cases { carry, hits_of, lone, poses_of, wanted_of, xyz }
+import retarget { Angles, Limits, Range }
+import ./cases { Outcome, carry, hits_of, lone, poses_of, wanted_of, xyz }
 
 // Copies poses to a joint that bends about y, with some play in x.
-fn copy_to_elbow(poses: [Angles], z: Range? = none) -> Clip {
+fn copy_to_elbow(poses: [Angles], z: Range? = none) -> Outcome {
   carry(lone(), lone(limits: Limits { x: Range(-30.0, 30.0), y: Range(0.0, 150.0), z }), poses)
 }
 
@@ -44,14 +44,14 @@ test "in gimbal lock, a copied joint is clamped as written if no spelling passes
   pose = xyz(50.0, 90.0, 380.0)
   clip = carry(lone(), lone(limits: Limits { y: Range(0.0, 80.0) }), [pose])
   expect poses_of(clip) == [Angles { ..pose, y: 80.0 }]
-  expect hits_of(clip) == ["0 [y]"] and wanted_of(clip) == [pose]
+  expect hits_of(clip) == ["0 joint [y]"] and wanted_of(clip) == [pose]
 }
 
 test "near gimbal lock, a clamped joint's free axis goes the short way around" {
   target = lone(limits: Limits { x: Range(0.0, 60.0) })
   clip = carry(lone(:xzy), target, [xyz(209.0, 85.0, 0.0), xyz(211.0, 85.0, 0.0)])
   expect poses_of(clip) == [xyz(60.0, 85.0, 132.444), xyz(0.0, 85.0, 227.556)]
-  expect hits_of(clip) == ["0 [x]", "1 [x]"]
+  expect hits_of(clip) == ["0 joint [x]", "1 joint [x]"]
   expect wanted_of(clip) == [xyz(209.0, 85.0, 0.0), xyz(-149.0, 85.0, 0.0)]
 }
 

@@ -50,7 +50,7 @@ test "a joint whose own rest has another spelling is converted" {
   target = lone(rest: xyz(180.0, 0.0, 180.0), limits: Limits { x: Range(180.0, 330.0) })
   clip = carry(lone(rest: Angles { y: 180.0 }), target, [xyz(-40.0, 180.0, 0.0)])
   expect poses_of(clip) == [xyz(180.0, 0.0, 180.0)]
-  expect hits_of(clip) == ["0 [x]"] and wanted_of(clip) == [xyz(140.0, 0.0, 180.0)]
+  expect hits_of(clip) == ["0 joint [x]"] and wanted_of(clip) == [xyz(140.0, 0.0, 180.0)]
 }
 
 test "an arm is converted if the rest of its hips really differs" {

@@ -1,38 +1,14 @@
 // Tries the lined-up transfer on small rigs, whose answers are known.
 import retarget {
-  Angles, Frame, FrameError, Joint, Limits, LinedUpClip, NameMapError, PinError, Range, Skeleton,
-  Stance, StanceError, matching_names, tolerance, transfer, transfer_lined_up,
+  Angles, Frame, FrameError, Joint, Limits, NameMapError, PinError, Range, Skeleton, Stance,
+  StanceError, matching_names, tolerance, transfer, transfer_lined_up,
 }
-
-fn xyz(x: F64, y: F64, z: F64) -> Angles { Angles { x, y, z } }
+import ./cases {
+  Outcome, by_lining_up, by_plain, chain, frame_of, hits_of, joint, plain_chain, rounded, wanted_of,
+  xyz,
+}
 
 fn bend(x: F64) -> Angles { Angles { x } }
-
-fn joint(name: Str, rest: Angles = Angles {}, limits: Limits = Limits {}) -> Joint {
-  Joint { name, order: :xyz, rest, limits }
-}
-
-// Makes each joint the child of the one before.
-fn chain(joints: [Joint]) -> Skeleton {
-  Skeleton(List.filled_by(joints.size, at => Joint {
-    ..joints[at],
-    parent: joints.get(at - 1)?.name,
-  }))
-}
-
-fn plain_chain(names: [Str]) -> Skeleton { chain(names.map(name => joint(name))) }
-
-fn rounded(angles: Angles) -> Angles {
-  Angles { x, y, z } = angles
-  xyz((x * 1e3).round() / 1e3, (y * 1e3).round() / 1e3, (z * 1e3).round() / 1e3)
-}
-
-// Returns one frame's angles, to three places.
-fn pose_of(clip: LinedUpClip, number: Size = 0) -> List<Angles> { clip.frames[number].map(rounded) }
-
-fn hits_of(clip: LinedUpClip) -> List<Text> {
-  clip.report.hits.map(hit => "{hit.frame} {hit.joint} {hit.axes}")
-}
 
 test "a stance on either skeleton lines up a T-pose with an A-pose" {
   actor = plain_chain(["arm", "forearm"])
@@ -40,16 +16,15 @@ test "a stance on either skeleton lines up a T-pose with an A-pose" {
   names = matching_names(actor, robot)
   frames: List<Frame> = [[Angles { z: -80.0 }, Angles { y: -60.0 }]]
 
-  raised = transfer_lined_up(actor, robot, names, frames, target_stance: [("arm", Angles {})])
-  expect pose_of(raised) == frames[0] and hits_of(raised) == []
+  raised = by_lining_up(actor, robot, names, frames, target_stance: [("arm", Angles {})])
+  expect frame_of(raised) == frames[0] and hits_of(raised) == []
 
-  lowered =
-    transfer_lined_up(actor, robot, names, frames, source_stance: [("arm", Angles { z: -45.0 })])
-  expect pose_of(lowered) == frames[0] and hits_of(lowered) == []
+  lowered = by_lining_up(actor, robot, names, frames, source_stance: [("arm", Angles { z: -45.0 })])
+  expect frame_of(lowered) == frames[0] and hits_of(lowered) == []
 
-  as_built = transfer_lined_up(actor, robot, names, frames)
-  expect pose_of(as_built) == [Angles { z: -125.0 }, xyz(50.768, -37.761, 18.435)]
-  expect pose_of(as_built) == transfer(actor, robot, names, frames).frames[0].map(rounded)
+  as_built = by_lining_up(actor, robot, names, frames)
+  expect frame_of(as_built) == [Angles { z: -125.0 }, xyz(50.768, -37.761, 18.435)]
+  expect frame_of(as_built) == frame_of(by_plain(actor, robot, names, frames))
 }
 
 // Moves an arm to one that hangs from an unmapped collar, and can't be raised level.
@@ -58,11 +33,11 @@ fn move_arm(
   source_stance: Stance = [],
   target_stance: Stance = [],
   pins: [Text] = [],
-) -> LinedUpClip {
+) -> Outcome {
   locked = Range(0.0, 0.0)
   limits = Limits { x: locked, y: locked, z: Range(-90.0, -5.0) }
   target = chain([joint("collar"), joint("arm", Angles { z: -45.0 }, limits)])
-  transfer_lined_up(
+  by_lining_up(
     plain_chain(["arm"]),
     target,
     [("arm", "arm")],
@@ -79,24 +54,24 @@ test "an unmapped joint stays at rest though the stance moves it" {
     ("arm", Angles { z: -10.0 }),
   ])
 
-  expect pose_of(clip, 0) == [Angles {}, Angles { z: -30.0 }]
-  expect pose_of(clip, 1) == [Angles {}, Angles { z: -5.0 }]
-  expect hits_of(clip) == ["1 arm [z]"] and rounded(clip.report.hits[0].wanted) == Angles {}
-  expect clip.report.joints.map(each => each.motion) == [:at_rest, :follows("arm")]
+  expect frame_of(clip, 0) == [Angles {}, Angles { z: -30.0 }]
+  expect frame_of(clip, 1) == [Angles {}, Angles { z: -5.0 }]
+  expect hits_of(clip) == ["1 arm [z]"] and wanted_of(clip) == [Angles {}]
+  expect clip.joints.map(each => each.motion) == [:at_rest, :follows("arm")]
 }
 
 test "a stance may be outside the limits" {
   clip = move_arm([[Angles { z: -30.0 }]], target_stance: [("arm", Angles { z: 20.0 })])
-  expect pose_of(clip) == [Angles {}, Angles { z: -10.0 }] and hits_of(clip) == []
+  expect frame_of(clip) == [Angles {}, Angles { z: -10.0 }] and hits_of(clip) == []
 }
 
 test "the first frame is spelled from rest, and not from the stance" {
   source = chain([Joint { name: "hips", order: :zyx }])  // In another order, it isn't copied.
   target = chain([joint("hips", bend(360.0))])
-  clip = transfer_lined_up(source, target, [("hips", "hips")], [[bend(10.0)]], target_stance: [
+  clip = by_lining_up(source, target, [("hips", "hips")], [[bend(10.0)]], target_stance: [
     ("hips", bend(-720.0)),
   ])
-  expect pose_of(clip) == [bend(370.0)]
+  expect frame_of(clip) == [bend(370.0)]
 }
 
 test "a bad stance is refused, with its side and the joint" {
@@ -131,7 +106,7 @@ test "a stance's error says which stance and which joint" {
 test "exact repeats in a stance or the pins are harmless" {
   twice: Stance = [("arm", Angles { z: -10.0 }), ("arm", Angles { z: -10.0 })]
   clip = move_arm([[Angles { z: -30.0 }]], target_stance: twice, pins: ["arm", "arm"])
-  expect pose_of(clip) == [Angles {}, Angles { z: -40.0 }] and hits_of(clip) == []
+  expect frame_of(clip) == [Angles {}, Angles { z: -40.0 }] and hits_of(clip) == []
 }
 
 fn long_spine() -> Skeleton { plain_chain(["s1", "s2", "s3", "s4", "s5", "head", "hat"]) }
@@ -145,9 +120,9 @@ fn bow() -> Frame { List.filled(5, bend(15.0)) + List.filled(2, Angles {}) }
 test "the motion of unmapped spine joints is carried to the joints below" {
   var twist = List.filled(7, Angles {})
   (twist[1], twist[4]) = (Angles { y: 30.0 }, bend(20.0))
-  clip = transfer_lined_up(long_spine(), short_spine(), spine_names, [bow(), twist])
-  expect pose_of(clip, 0) == [bend(15.0), bend(60.0), Angles {}]
-  expect pose_of(clip, 1) == [Angles {}, xyz(22.796, 28.024, -11.17), Angles {}]
+  clip = by_lining_up(long_spine(), short_spine(), spine_names, [bow(), twist])
+  expect frame_of(clip, 0) == [bend(15.0), bend(60.0), Angles {}]
+  expect frame_of(clip, 1) == [Angles {}, xyz(22.796, 28.024, -11.17), Angles {}]
   expect hits_of(clip) == []
 }
 
@@ -180,11 +155,11 @@ test "the plain transfer still leaves out the unmapped spine joints" {
 test "a source that drives a joint and its child bends them once" {
   (source, target) = (plain_chain(["spine"]), plain_chain(["low", "high"]))
   names: List<(Text, Text)> = [("spine", "low"), ("spine", "high")]
-  clip = transfer_lined_up(source, target, names, [[bend(30.0)]])
-  expect pose_of(clip) == [bend(30.0), Angles {}] and hits_of(clip) == []
+  clip = by_lining_up(source, target, names, [[bend(30.0)]])
+  expect frame_of(clip) == [bend(30.0), Angles {}] and hits_of(clip) == []
 
-  plain = transfer(source, target, names, [[bend(30.0)]])
-  expect plain.frames[0].map(rounded) == [bend(30.0), bend(30.0)]
+  plain = by_plain(source, target, names, [[bend(30.0)]])
+  expect frame_of(plain) == [bend(30.0), bend(30.0)]
 }
 
 // Its children come before their parents.
@@ -199,33 +174,33 @@ fn leg() -> Skeleton {
 
 fn kneel(knee: Angles) -> Frame { [bend(5.0), bend(-10.0), knee] }
 
-fn move_leg(frames: [Frame], pins: [Text] = [], stance: Stance = []) -> LinedUpClip {
-  transfer_lined_up(leg(), leg(), matching_names(leg(), leg()), frames, stance, stance, pins)
+fn move_leg(frames: [Frame], pins: [Text] = [], stance: Stance = []) -> Outcome {
+  by_lining_up(leg(), leg(), matching_names(leg(), leg()), frames, stance, stance, pins)
 }
 
 test "the joints below a clamped one keep their shape" {
   clip = move_leg([kneel(bend(120.0))])
-  expect pose_of(clip) == [bend(5.0), bend(-10.0), bend(100.0)]
+  expect frame_of(clip) == [bend(5.0), bend(-10.0), bend(100.0)]
   expect hits_of(clip) == ["0 knee [x]"]
 }
 
 test "a pinned foot makes up for a clamped knee" {
   clip = move_leg([kneel(bend(120.0)), kneel(xyz(60.0, 0.0, 10.0))], ["foot"])
-  expect pose_of(clip, 0) == [bend(5.0), bend(10.0), bend(100.0)]
-  expect pose_of(clip, 1) == [bend(5.0), xyz(-9.851, -1.728, 9.851), bend(60.0)]
+  expect frame_of(clip, 0) == [bend(5.0), bend(10.0), bend(100.0)]
+  expect frame_of(clip, 1) == [bend(5.0), xyz(-9.851, -1.728, 9.851), bend(60.0)]
   expect hits_of(clip) == ["0 knee [x]", "1 knee [z]"]
 }
 
 test "a pinned foot has a hit if making up takes it past its own limit" {
   clip = move_leg([kneel(bend(150.0))], ["foot"])
-  expect pose_of(clip) == [bend(5.0), bend(30.0), bend(100.0)]
+  expect frame_of(clip) == [bend(5.0), bend(30.0), bend(100.0)]
   expect hits_of(clip) == ["0 foot [x]", "0 knee [x]"]
-  expect rounded(clip.report.hits[0].wanted) == bend(40.0)
+  expect wanted_of(clip)[0] == bend(40.0)
 }
 
 test "a pinned foot has no hit if making up brings it within its own limit" {
   clip = move_leg([[bend(5.0), bend(-45.0), bend(120.0)]], ["foot"])
-  expect pose_of(clip) == [bend(5.0), bend(-25.0), bend(100.0)] and hits_of(clip) == ["0 knee [x]"]
+  expect frame_of(clip) == [bend(5.0), bend(-25.0), bend(100.0)] and hits_of(clip) == ["0 knee [x]"]
 }
 
 test "a pinned toe makes up for whatever the foot hasn't" {
@@ -236,8 +211,8 @@ test "a pinned toe makes up for whatever the foot hasn't" {
 
 test "a pin makes up for a hit that's above an unmapped joint" {
   names: List<(Text, Text)> = [("knee", "knee"), ("toe", "toe")]
-  clip = transfer_lined_up(leg(), leg(), names, [kneel(bend(120.0))], pins: ["toe"])
-  expect pose_of(clip) == [bend(15.0), Angles {}, bend(100.0)]
+  clip = by_lining_up(leg(), leg(), names, [kneel(bend(120.0))], pins: ["toe"])
+  expect frame_of(clip) == [bend(15.0), Angles {}, bend(100.0)]
 }
 
 fn wound_pose(knee: F64) -> Frame {
@@ -261,15 +236,14 @@ test "stances are equal if they give each joint the same angles, however they're
     ("knee", xyz(-0.0, 300.0, -0.0)),
     ("foot", xyz(-0.0, -0.0, 200.0)),
   ]
-  clip =
-    transfer_lined_up(leg(), leg(), matching_names(leg(), leg()), [wound_pose(50.0)], one, other)
+  clip = by_lining_up(leg(), leg(), matching_names(leg(), leg()), [wound_pose(50.0)], one, other)
   expect clip.frames == [wound_pose(50.0)]
 }
 
 test "a joint is still copied below a hit, unless it's pinned" {
   frames = [wound_pose(110.0)]
   expect move_leg(frames).frames == [wound_pose(100.0)]
-  expect pose_of(move_leg(frames, ["foot"])) == [frames[0][0], xyz(20.0, 10.0, 0.0), bend(100.0)]
+  expect frame_of(move_leg(frames, ["foot"])) == [frames[0][0], xyz(20.0, 10.0, 0.0), bend(100.0)]
 }
 
 test "a pinned joint is copied below one that has already made up for a hit" {
@@ -280,7 +254,7 @@ test "a pinned joint is copied below one that has already made up for a hit" {
 test "a stance that's off by just the tolerance still counts" {
   hips = plain_chain(["hips"])
   nudge: Stance = [("hips", bend(tolerance))]
-  clip = transfer_lined_up(hips, hips, [("hips", "hips")], [[bend(20.0)]], target_stance: nudge)
+  clip = by_lining_up(hips, hips, [("hips", "hips")], [[bend(20.0)]], target_stance: nudge)
   expect clip.frames[0][0].x.is_near(20.0 + tolerance, 1e-9)
 }
 
@@ -292,14 +266,14 @@ test "a pinned joint doesn't make up for rounding above it" {
 test "joints that are alike aren't copied if a stance or a parent sets them apart" {
   (pair, frame) = (plain_chain(["a", "b"]), [bend(20.0), bend(390.0)])
   names = matching_names(pair, pair)
-  raised = transfer_lined_up(pair, pair, names, [frame], target_stance: [("b", bend(5.0))])
-  expect pose_of(raised) == [bend(20.0), bend(35.0)]
+  raised = by_lining_up(pair, pair, names, [frame], target_stance: [("b", bend(5.0))])
+  expect frame_of(raised) == [bend(20.0), bend(35.0)]
 
   // Here b faces alike in both stances, and its parent doesn't.
   bent: Stance = [("a", bend(180.0)), ("b", bend(-180.0))]
-  expect pose_of(transfer_lined_up(pair, pair, names, [frame], target_stance: bent))
+  expect frame_of(by_lining_up(pair, pair, names, [frame], target_stance: bent))
     == [bend(-160.0), bend(-150.0)]
-  expect pose_of(transfer_lined_up(pair, pair, [("b", "b")], [frame])) == [Angles {}, bend(50.0)]
+  expect frame_of(by_lining_up(pair, pair, [("b", "b")], [frame])) == [Angles {}, bend(50.0)]
 }
 
 test "a joint is copied though its parent's rest is spelled in another order" {
@@ -309,14 +283,13 @@ test "a joint is copied though its parent's rest is spelled in another order" {
   target = chain([Joint { name: "hip", order: :xzy, rest }, knee])
   (names, frame) = (matching_names(source, target), [rest, xyz(725.0, 170.0, -0.1)])
   expect transfer(source, target, names, [frame]).frames[0][1] == frame[1]
-  expect transfer_lined_up(source, target, names, [frame]).frames[0][1] == frame[1]
+  expect by_lining_up(source, target, names, [frame]).frames[0][1] == frame[1]
 }
 
 test "a joint is copied below an unmapped one that changes nothing" {
   target = plain_chain(["root", "hips", "spacer", "chest"])
   source = plain_chain(["hips", "chest"])
-  clip =
-    transfer_lined_up(source, target, matching_names(source, target), [[bend(400.0), bend(-350.0)]])
+  clip = by_lining_up(source, target, matching_names(source, target), [[bend(400.0), bend(-350.0)]])
   expect clip.frames == [[Angles {}, bend(400.0), Angles {}, bend(-350.0)]]
 }
 
@@ -328,20 +301,18 @@ test "a pin on an unknown or unmapped joint is refused" {
 }
 
 test "a clip or a skeleton can be empty" {
-  expect transfer_lined_up(leg(), leg(), [], []).frames.is_empty()
-  expect transfer_lined_up(Skeleton([]), plain_chain(["a"]), [], [[]]).frames == [[Angles {}]]
-  expect transfer_lined_up(plain_chain(["a"]), Skeleton([]), [], [[bend(9.0)]]).frames[0].is_empty()
+  expect by_lining_up(leg(), leg(), [], []).frames.is_empty()
+  expect by_lining_up(Skeleton([]), plain_chain(["a"]), [], [[]]).frames == [[Angles {}]]
+  expect by_lining_up(plain_chain(["a"]), Skeleton([]), [], [[bend(9.0)]]).frames[0].is_empty()
 }
 
 test "a name map or a frame that the plain transfer refuses is refused" {
-  expect transfer_lined_up(leg(), leg(), [("toe", "tail")], []) fails NameMapError.unknown_target(
-    "tail"
-  )
+  expect by_lining_up(leg(), leg(), [("toe", "tail")], []) fails NameMapError.unknown_target("tail")
 
   stiff = chain([joint("knee", limits: Limits { x: Range(2.0, 160.0) })])
-  expect transfer_lined_up(leg(), stiff, [], []) fails NameMapError.rest_outside_limits("knee")
-  expect transfer_lined_up(leg(), leg(), [], [[bend(0.0)]]) fails FrameError.wrong_size(0, 1, 3)
-  expect transfer_lined_up(
+  expect by_lining_up(leg(), stiff, [], []) fails NameMapError.rest_outside_limits("knee")
+  expect by_lining_up(leg(), leg(), [], [[bend(0.0)]]) fails FrameError.wrong_size(0, 1, 3)
+  expect by_lining_up(
     leg(),
     leg(),
     [],

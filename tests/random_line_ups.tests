@@ -2,8 +2,9 @@
 import random { Rng }
 import retarget {
   Angles, Frame, Joint, Limits, LinedUpClip, Order, Skeleton, Stance, matching_names, tolerance,
-  transfer, transfer_lined_up,
+  transfer_lined_up,
 }
+import ./cases { by_lining_up, by_plain, hits_of }
 import ./rigs { any_angles, any_frames, any_joints, keeps_to, parent_world, world }
 import ../src/model { Matrix, identity, matrix }
 import ../src/nearest_model { least_miss }
@@ -206,10 +207,9 @@ test "on trees of one shape with no stances or pins, the two transfers agree" (s
   }))
 
   (source, target) = (Skeleton(from), Skeleton(to))
-  plain = transfer(source, target, matching_names(source, target), frames)
-  lined_up = transfer_lined_up(source, target, matching_names(source, target), frames)
-  expect lined_up.report.hits.map(hit => "{hit.frame} {hit.joint} {hit.axes}")
-    == plain.report.hits.map(hit => "{hit.frame} {hit.joint} {hit.axes}")
+  plain = by_plain(source, target, matching_names(source, target), frames)
+  lined_up = by_lining_up(source, target, matching_names(source, target), frames)
+  expect hits_of(lined_up) == hits_of(plain)
   for number, pose in plain.frames {
     for at, angles in pose {
       expect distance(lined_up.frames[number][at], angles) < tolerance

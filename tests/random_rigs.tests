@@ -162,7 +162,7 @@ test "like joints give back the very same angles, however the rests above are wr
   })
 
   clip = by_each_transfer(Skeleton(from), Skeleton(to), frames)
-  expect clip.report.hits == []
+  expect clip.hits == []
   for number, frame in frames {
     for at in alike { expect clip.frames[number][at] == frame[at] }
   }

@@ -1,10 +1,10 @@
 // Tries ranges of about a full turn or more.
 import random { Rng }
-import retarget { Angles, Axis, Clip, Limits, Range }
-import ./cases { carry, hits_of, lone, poses_of, xyz }
+import retarget { Angles, Axis, Limits, Range }
+import ./cases { Outcome, carry, hits_of, lone, poses_of, xyz }
 
 // Asks a knee to bend backward, by copying or by converting.
-fn bend_backward(twist: Range) -> Clip {
+fn bend_backward(twist: Range) -> Outcome {
   knee = lone(limits: Limits { x: Range(0.0, 150.0), z: twist })
   carry(lone(each(:xyz, :zyx)), knee, [Angles { x: -40.0 }])
 }
@@ -18,7 +18,7 @@ test "a knee doesn't bend backward if its twist is a full turn but for floating-
   )
 
   clip = bend_backward(twist)
-  expect poses_of(clip) == [Angles { z }] and hits_of(clip) == ["0 [x]"]
+  expect poses_of(clip) == [Angles { z }] and hits_of(clip) == ["0 joint [x]"]
 }
 
 test "a narrower twist is a limit, and lets a knee bend backward with no hit" {
@@ -79,7 +79,7 @@ test "within the narrower limits that README.md advises, a jump comes with a hit
   source = lone(rest: each(Angles {}, xyz(180.0, 180.0, 180.0)))
   clip = carry(source, lone(limits: limits), poses)
   for number in 1..poses.size {
-    if clip.report.hits.any(hit => number - 1 <= hit.frame <= number) { continue }
+    if clip.hits.any(hit => number - 1 <= hit.frame <= number) { continue }
     (before, after) = (clip.frames[number - 1][0], clip.frames[number][0])
     expect Axis.all.all(axis => (after.about(axis) - before.about(axis)).abs() < 10.0001)
   }
