@@ -1,5 +1,5 @@
 import ./src/model { is_near, matrix }
-import ./tests/cases { by_plain, carry, carry_one, hits_of, lone }
+import ./tests/cases { by_plain, carry, carry_one, hits_of, lone, poses_of }
 
 fn rig(names: [Str]) -> Skeleton { Skeleton(names.map(name => Joint { name, order: :xyz })) }
 
@@ -35,6 +35,13 @@ test "a spin carries on from one frame to the next" {
   poses = List.filled_by(100, i => Angles { y: 10.0 * F64(i) })
   clip = carry(lone(:yxz), lone(:xyz), poses)
   expect is_near(clip.frames[99][0], Angles { y: 990.0 })
+}
+
+test "a clip that's sent in pieces can get other angles, since each call starts from rest" {
+  poses = [Angles { x: 170.0 }, Angles { x: 190.0 }]
+  (whole, piece) = (carry(lone(:zyx), lone(), poses), carry(lone(:zyx), lone(), poses[1..]))
+  expect poses_of(whole) == poses and hits_of(whole) == []
+  expect poses_of(piece) == [Angles { x: -170.0 }] and hits_of(piece) == []
 }
 
 test "hips with only a pitch limit can face backward and turn a cartwheel" {

@@ -40,6 +40,13 @@ test "joints that aren't a tree are refused" {
   expect Skeleton([joint("hip", "hip")]) fails :own_ancestor("hip")
 }
 
+test "a duplicate name is blamed first, then an unknown parent, and then a loop" {
+  joints = [joint("a", "b"), joint("b", "a"), joint("c", "x"), joint("a")]
+  expect Skeleton(joints) fails :duplicate_name("a")
+  expect Skeleton(joints[..3]) fails :unknown_parent("c")
+  expect Skeleton(joints[..2]) fails :own_ancestor("a")
+}
+
 test "the joint that's blamed for a loop is in the loop" {
   joints = [joint("toe", "a"), joint("a", "b"), joint("b", "a"), joint("hip")]
   expect Skeleton(joints) fails :own_ancestor("a" | "b")

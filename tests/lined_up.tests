@@ -319,3 +319,18 @@ test "a name map or a frame that the plain transfer refuses is refused" {
     [kneel(bend(0.0)), kneel(bend(F64.nan()))],
   ) fails FrameError.invalid_angle(1, "knee")
 }
+
+test "the name map is checked first, and then the stances, the pins and the frames" {
+  rig = plain_chain(["a"])
+  var names: List<(Text, Text)> = [("a", "b")]
+  frames: List<Frame> = [[Angles {}, Angles {}]]
+  p: Stance = [("p", Angles {})]
+  q: Stance = [("q", Angles {})]
+  expect by_lining_up(rig, rig, names, frames, p, q, ["r"]) fails NameMapError.unknown_target("b")
+
+  names = [("a", "a")]
+  expect by_lining_up(rig, rig, names, frames, p, q, ["r"]) fails StanceError.unknown_joint(_, "p")
+  expect by_lining_up(rig, rig, names, frames, [], q, ["r"]) fails StanceError.unknown_joint(_, "q")
+  expect by_lining_up(rig, rig, names, frames, [], [], ["r"]) fails PinError.unknown_joint("r")
+  expect by_lining_up(rig, rig, names, frames) fails FrameError.wrong_size(0, 2, 1)
+}

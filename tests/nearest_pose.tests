@@ -88,6 +88,14 @@ test "if only the sum of two axes matters, they share its change since the frame
     == [xyz(10.0, 80.0, 20.0), xyz(14.0, 80.0, 24.0), xyz(30.0, 80.0, 68.0)]
 }
 
+test "a joint that rests outside its limits may share its first move unevenly" {
+  (rest, pose, play) = (xyz(-20.0, 90.0, 0.0), xyz(30.0, 80.0, 30.0), Range(0.0, 100.0))
+  target = lone(:xyz, rest, Limits { x: play, y: Range(90.0, 90.0), z: play })
+  clip = carry(lone(:xyz, rest), target, [pose])
+  expect poses_of(clip) == [xyz(30.0, 90.0, 30.0)]
+  expect hits_of(clip) == ["0 joint [y]"] and wanted_of(clip) == [pose]
+}
+
 // So close to the nearest pose, the frame before and the end of the range are almost as near.
 test "a clamped joint that creeps away from the end of its range doesn't move in steps" {
   poses = List.filled_by(20, at => xyz(F64(at) / 1e3, 0.0, 10.0))

@@ -1,9 +1,11 @@
 // Tries both transfers with rounding, on small rigs whose answers are known.
 import retarget {
-  Angles, Frame, InvalidPlaces, LimitHit, Limits, Places, Range, Skeleton, matching_names,
+  Angles, Frame, InvalidPlaces, Joint, LimitHit, Limits, Places, Range, Skeleton, matching_names,
   transfer_lined_up,
 }
-import ./cases { Outcome, by_each_transfer, by_lining_up, by_plain, joint, lone, plain_chain, xyz }
+import ./cases {
+  Outcome, by_each_transfer, by_lining_up, by_plain, joint, lone, plain_chain, rounded, xyz,
+}
 
 fn bends(xs: [F64]) -> List<Frame> { xs.map(x => [Angles { x }]) }
 
@@ -76,6 +78,35 @@ test "a pinned joint doesn't make up for rounding above it" {
   frames: List<Frame> = [[Angles { x: 60.4 }, Angles { x: 10.4 }]]
   clip = by_lining_up(leg, leg, matching_names(leg, leg), frames, pins: ["foot"], places: Places(0))
   expect clip.frames == [[Angles { x: 60.0 }, Angles { x: 10.0 }]] and clip.hits == []
+}
+
+test "a stance, a pin and rounding work together" {
+  source = plain_chain(["collar", "arm", "hand"])
+  target = Skeleton([
+    Joint { name: "hand", parent: "arm", order: :zxy, limits: Limits { z: Range(-12.55, 12.55) } },
+    joint("arm", Angles { z: -45.0 }, Limits { z: Range(-70.06, 30.0) }),
+  ])
+
+  frames: List<Frame> = [-70.0, -80.0].map(z => [Angles { z: -10.0 }, Angles { z }, Angles {}])
+  clip = transfer_lined_up(
+    source,
+    target,
+    matching_names(source, target),
+    frames,
+    target_stance: [("arm", Angles {})],
+    pins: ["hand"],
+    places: Places(1),
+  )
+
+  expect clip.frames
+    == [[Angles { z: -9.9 }, Angles { z: -70.0 }], [Angles { z: -12.5 }, Angles { z: -70.0 }]]
+  expect clip.report.hits.map(hit => LimitHit { ..hit, wanted: rounded(hit.wanted) }) == [
+    LimitHit { frame: 0, joint: "arm", axes: [:z], wanted: Angles { z: -80.0 } },
+    LimitHit { frame: 1, joint: "hand", axes: [:z], wanted: Angles { z: -19.94 } },
+    LimitHit { frame: 1, joint: "arm", axes: [:z], wanted: Angles { z: -90.0 } },
+  ]
+
+  expect clip.report.carried_sources == ["collar"]
 }
 
 test "up to 6 places are accepted, and other numbers are refused even with no frames" {
