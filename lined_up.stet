@@ -337,7 +337,7 @@ spec fn is_hit_of(target: Skeleton, fits: [Fit], hit: LimitHit) -> Bool {
   is_real(target, hit) and identical(hit.wanted, fitted.wanted)
 }
 
-// If the wanted angles pass a limit by more than rounding, there's a hit that holds them.
+// If the wanted angles pass a limit by more than floating-point error, a hit holds them.
 spec fn is_listed(hits: [LimitHit], number: Int, joint: Joint, wanted: Angles) -> Bool {
   fit.passed_axes(joint.limits, wanted).is_empty() or any hit in hits {
     hit.frame == number and hit.joint == joint.name and identical(hit.wanted, wanted)

@@ -182,7 +182,7 @@ fn transfer_unrounded(
       every to, joint in target.joints() {
         every from, leader in source.joints() {
           if names.has((leader.name, joint.name))
-              and Mapping(source, from, target, to).is_direct
+              and Mapping(source, from, target, to).is_alike
               and joint.limits.allows(frame[from]) {
             identical(result.frames[number][to], frame[from])
           }
@@ -203,7 +203,7 @@ fn transfer_unrounded(
     }
   }
 
-  // Angles that pass the limits by no more than rounding come back too, but for that rounding.
+  // Angles that pass the limits only by floating-point error come back too, trimmed to the limits.
   claim if succeeds and identical(source.joints(), target.joints()) {
     every number, frame in frames {
       every at, joint in target.joints() {
@@ -308,7 +308,7 @@ fn pose_frame(
     mapping = mappings[to] else continue
     given = frame[mapping.from]
     gimbal = Gimbal { order: joint.order, rest: joint.rest, limits: joint.limits }
-    Fit { angles, wanted } = if mapping.is_direct {
+    Fit { angles, wanted } = if mapping.is_alike {
       gimbal.fit_written(given, previous[to])
     } else {
       gimbal.fit(mapping.rotation(given), previous[to])
@@ -438,18 +438,18 @@ spec fn is_posed(joint: Joint, maybe_mapping: Mapping?, frame: [Angles], angles:
   mapping = maybe_mapping else return identical(angles, joint.rest)
   given = frame.get(mapping.from) else return false
   joint.limits.allows(angles)
-    and if mapping.is_direct and joint.limits.allows(given) { identical(angles, given) }
+    and if mapping.is_alike and joint.limits.allows(given) { identical(angles, given) }
 }
 
 // What a joint's angles would be if they weren't clamped. This arithmetic is only tested.
 spec fn wanted_angles(joint: Joint, mapping: Mapping, given: Angles, previous: Angles) -> Angles {
   gimbal = Gimbal { order: joint.order, rest: joint.rest, limits: joint.limits }
-  if mapping.is_direct { return gimbal.fit_written(given, previous).wanted }
+  if mapping.is_alike { return gimbal.fit_written(given, previous).wanted }
   gimbal.fit(mapping.rotation(given), previous).wanted
 }
 
-// If the wanted angles pass a limit by more than rounding, there's a hit that holds them. Otherwise
-// the joint has no hit in this frame, and it has those angles, but for that rounding.
+// If the wanted angles pass a limit by more than floating-point error, a hit holds them. Otherwise
+// the joint has no hit in this frame, and it has those angles, trimmed to its limits.
 spec fn is_reported(
   hits: [LimitHit],
   number: Int,

@@ -191,7 +191,7 @@ test "between identical skeletons, a free axis doesn't jump as another leaves it
   expect clip.frames == [[Angles { y: 200.0 }], [Angles { x: 1.0, y: 200.0 }]]
 }
 
-test "between identical skeletons, a pose that passes a limit by rounding comes back" {
+test "between identical skeletons, a pose that passes a limit by floating-point error comes back" {
   shoulder = lone(:xyz, limits: Limits { x: Range(0.0, 60.0) })
   pose = Angles { x: 60.000001, y: 100.0, z: 100.0 }
   clip = transfer(shoulder, shoulder, matching_names(shoulder, shoulder), [[pose]])

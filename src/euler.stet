@@ -4,6 +4,10 @@ must not panic
 
 import extra/space
 
+// A difference of up to this many degrees is only floating-point error. An angle that passes a
+// limit by no more is still clamped, but that isn't a hit.
+internal const float_error = 1e-5
+
 pub type Rotation = space.Quat<F64>
 
 pub type Axis = x | y | z
@@ -83,6 +87,14 @@ pub fn degrees_between(a: Angles, b: Angles, order: Order) -> F64 {
   turn = to_rotation(a, order).inverse().times(to_rotation(b, order))
   turn.to_rotation_vector().length().to_degrees()
 }
+
+// Adds the whole turns that bring an angle nearest to `goal`.
+internal fn nearest_turn(angle: F64, goal: F64) -> F64 {
+  angle + 360.0 * ((goal - angle) / 360.0).round()
+}
+
+// Measures the short way around the circle.
+internal fn degrees_apart(a: F64, b: F64) -> F64 { (nearest_turn(a, b) - b).abs() }
 
 table space_order(order: Order) -> space.EulerOrder {
   :xyz => :xyz

@@ -8,12 +8,8 @@ part nearest
 
 must only panic explicitly
 
-import ./euler { Angles, Axis, Order, Rotation }
+import ./euler { Angles, Axis, Order, Rotation, degrees_apart, float_error, nearest_turn }
 import ./limits { Limits, Range }
-
-// A difference of up to this many degrees is only floating-point error. An angle that passes a
-// limit by no more is still clamped, but that isn't a hit.
-internal const rounding = 1e-5
 
 // Within this many degrees of gimbal lock, the outer axes start to share their overshoot.
 const lock_zone = 15.0
@@ -29,8 +25,8 @@ const max_step = 45.0
 const swing_zone = 45.0
 
 // A range that's at least this wide counts as a full turn. The 1e-9 lets in one that's written as
-// just `rounding` short, such as 152.3 to 512.29999, whose F64s are a hair closer than that.
-const full_turn = 360.0 - rounding - 1e-9
+// just `float_error` short, such as 152.3 to 512.29999, whose F64s are a hair closer than that.
+const full_turn = 360.0 - float_error - 1e-9
 
 // What the angles of one joint are measured by.
 pub data Gimbal { order: Order, rest: Angles, limits: Limits }
@@ -47,7 +43,7 @@ pub fn Gimbal.fit(self, rotation: Rotation, previous: Angles) -> Fit {
   }
 
   plain = euler.from_rotation(rotation, @order)
-  wanted = if @degrees_from_lock(plain) <= rounding {
+  wanted = if @degrees_from_lock(plain) <= float_error {
     @spell_locked(plain, previous)
   } else {
     @choose(@wind(plain, previous), @wind(@flip(plain), previous), previous)
@@ -95,11 +91,11 @@ fn lean(from: Angles, goal: Angles, most: F64) -> Angles {
 }
 
 fn Gimbal.respell(self, given: Angles, previous: Angles) -> Angles {
-  if @degrees_from_lock(given) <= rounding { return @respell_locked(given, previous) }
+  if @degrees_from_lock(given) <= float_error { return @respell_locked(given, previous) }
 
   (kept, other) = (@wind(given, given), @wind(@flip(given), previous))
   gain = @cost(kept, previous).outside - @cost(other, previous).outside
-  if gain > rounding and not @evades_limit(other, previous) { other } else { kept }
+  if gain > float_error and not @evades_limit(other, previous) { other } else { kept }
 }
 
 // A joint with just one limit doesn't take the nearest pose, which could be one that's turned over.
@@ -146,11 +142,12 @@ fn Gimbal.evades_limit(self, angles: Angles, previous: Angles) -> Bool {
   free = @free_axes()
   if free.size != 2 or not @are_turned_over(free, angles) { return false }
 
-  jumps =
-    free.any(axis => degrees_apart(angles.about(axis), previous.about(axis)) > max_step + rounding)
+  jumps = free.any(
+    axis => degrees_apart(angles.about(axis), previous.about(axis)) > max_step + float_error
+  )
 
   // A knee that wobbles past gimbal lock also swings its outer axes over a step at a time.
-  may_swing = not free.has(@order.middle) and @degrees_from_lock(angles) < swing_zone - rounding
+  may_swing = not free.has(@order.middle) and @degrees_from_lock(angles) < swing_zone - float_error
   jumps or (may_swing and not @are_turned_over(free, previous))
 }
 
@@ -160,7 +157,7 @@ fn Gimbal.are_turned_over(self, axes: [Axis], angles: Angles) -> Bool {
   axes.all(axis => {
     rest = @rest.about(axis)
     gain = degrees_apart(angles.about(axis), rest) - degrees_apart(flipped.about(axis), rest)
-    gain > 2.0 * rounding
+    gain > 2.0 * float_error
   })
 }
 
@@ -190,14 +187,14 @@ fn Gimbal.spell_locked(self, plain: Angles, previous: Angles) -> Angles {
 // takes the nearest to `previous`, and among equally near ones, the nearest to `given`.
 fn Gimbal.respell_locked(self, given: Angles, previous: Angles) -> Angles {
   // This sends an axis that's half a turn from `previous` to the side where it was written.
-  anchor = lean(previous, given, rounding / 2.0)
+  anchor = lean(previous, given, float_error / 2.0)
   written_cost = @cost(given, previous)
   var best = given, least = written_cost
   for split in @splits(given, [given, previous]) {
     angles = @wind(split, anchor)
     cost = @cost(angles, previous)
     is_better = if cost.is_tied_with(least) {
-      @cost(angles, given).moved < @cost(best, given).moved - rounding
+      @cost(angles, given).moved < @cost(best, given).moved - float_error
     } else {
       cost.is_below(least)
     }
@@ -205,7 +202,7 @@ fn Gimbal.respell_locked(self, given: Angles, previous: Angles) -> Angles {
     if is_better { (best, least) = (angles, cost) }
   }
 
-  if written_cost.outside - least.outside > rounding { best } else { given }
+  if written_cost.outside - least.outside > float_error { best } else { given }
 }
 
 // In gimbal lock, the outer axes can split their turn in any way. This returns the splits that put
@@ -265,21 +262,21 @@ fn take_up(limit: Range?, wanted: F64, degrees: F64) -> F64 {
 // as it is, so that it doesn't part from the wanted angle for nothing.
 fn rewind(limit: Range?, angle: F64, anchor: F64) -> F64 {
   wound = bring_angle_within(limit, angle, anchor)
-  if (wound - anchor).abs() < (angle - anchor).abs() - rounding { wound } else { angle }
+  if (wound - anchor).abs() < (angle - anchor).abs() - float_error { wound } else { angle }
 }
 
 // The degrees by which an angle, or all three, pass their limits, and by which they've moved.
 data Cost { outside: F64, moved: F64 }
 
 // Compares by `outside`, and then by `moved`. On a middle axis of 0 to 180, both spellings are
-// equally far outside, and if rounding settled that, the joint would flip from frame to frame.
+// equally far outside, and if floating-point error settled that, the joint would keep flipping.
 fn Cost.is_below(self, other: Cost) -> Bool {
-  is_tied = (@outside - other.outside).abs() <= rounding
+  is_tied = (@outside - other.outside).abs() <= float_error
   if is_tied { @moved < other.moved } else { @outside < other.outside }
 }
 
 fn Cost.is_tied_with(self, other: Cost) -> Bool {
-  (@outside - other.outside).abs() <= rounding and (@moved - other.moved).abs() <= rounding
+  (@outside - other.outside).abs() <= float_error and (@moved - other.moved).abs() <= float_error
 }
 
 fn Gimbal.cost(self, angles: Angles, previous: Angles) -> Cost {
@@ -314,18 +311,13 @@ fn angle_cost(limit: Range?, angle: F64, previous: F64) -> Cost {
   Cost { outside: overshoot(limit, angle), moved: (angle - previous).abs() }
 }
 
-fn nearest_turn(angle: F64, goal: F64) -> F64 { angle + 360.0 * ((goal - angle) / 360.0).round() }
-
-// Measures the short way around the circle.
-internal fn degrees_apart(a: F64, b: F64) -> F64 { (nearest_turn(a, b) - b).abs() }
-
-// Returns how far an angle is outside its range, or 0 if that's only rounding.
+// Returns how far an angle is outside its range, or 0 if that's only floating-point error.
 fn overshoot(limit: Range?, angle: F64) -> F64 {
   claim (result > 0.0) == is_past(limit, angle)
 
   range = limit else return 0.0
   (under, over) = (range.low - angle, angle - range.high)
-  if under > rounding { under } else if over > rounding { over } else { 0.0 }
+  if under > float_error { under } else if over > float_error { over } else { 0.0 }
 }
 
 // A range of a full turn rules nothing out.

@@ -95,7 +95,7 @@ test "a free joint spins through several turns without a jump" {
   }
 }
 
-// Both spellings of each pose pass this elbow's limit equally, but for rounding.
+// Both spellings of each pose pass this elbow's limit equally, but for floating-point error.
 test "an elbow that's held past its limit doesn't flip between two equal spellings" {
   elbow = gimbal(:zxy, Limits { x: Range(0.0, 180.0), y: Range(-175.0, 175.0) })
   straight = Angles { y: 20.0, z: 10.0 }
@@ -261,7 +261,7 @@ test "near gimbal lock, an axis that takes a share keeps its whole turns" {
   expect joint.is_nearest(nearest, pose) and nearest.z.round() == 745.0
 }
 
-test "passing a limit by rounding is clamped, but isn't a hit and moves no other axis" {
+test "passing a limit by floating-point error is clamped, with no hit and no other axis moved" {
   (joint, middle, side) = (shoulder(:xyz), each(0.0, 82.5), each(1.0, -1.0))
   fit = joint.pose(Angles { x: side * 10.000009, y: middle })
   expect joint.hit_axes(fit.wanted) == []
@@ -598,7 +598,7 @@ test "a pose that's held past two or three limits doesn't flicker" (seed: Int) {
   }
 }
 
-test "a pose that's held within rounding of gimbal lock doesn't flip by half a turn" {
+test "a pose that's held a hair from gimbal lock doesn't flip by half a turn" {
   joint = gimbal(:xyz, Limits { y: Range(-180.0, -174.0), z: Range(-25.0, 205.0) })
   pose = Angles { x: 150.0, y: -89.999992, z: 98.0 }
   first = joint.pose(pose, Angles { x: -90.0, y: 150.0, z: 150.0 }).angles

@@ -25,8 +25,9 @@ pub type LineUp {
   }
   claim every aim in @aims { aim.is_led_within(@source_stance.size) }
 
-// How a mapped joint follows its source. If it's direct, the source's angles spell what it wants.
-data Link { from: Size, is_pinned: Bool, is_direct: Bool }
+// How a mapped joint follows its source. It's copied if the source's angles always spell what it
+// wants, which takes more than being alike.
+data Link { from: Size, is_pinned: Bool, is_copied: Bool }
 
 // How a target joint would face if no joint had limits. It faces as `start` while the source is in
 // its stance, and has the turn of the source joint `leader`. An unmapped joint has its parent's.
@@ -96,11 +97,11 @@ pub fn LineUp.new(
   links = List.filled_by(sources.size, to => sources[to].map(from => {
     // If the joint and its parent move just as the source and its parent do, so does the rotation
     // between them. That's settled here and not in each frame, so curves don't change spelling.
-    is_direct = Mapping(source, from, target, to).is_direct
+    is_copied = Mapping(source, from, target, to).is_alike
       and aims[to].moves_as(source_stance, from)
       and aim_above(aims, target.parents[to]).moves_as(source_stance, source.parents[from])
 
-    Link { from, is_pinned: pinned[to], is_direct }
+    Link { from, is_pinned: pinned[to], is_copied }
   }))
 
   LineUp { source, target, source_stance, links, aims }
@@ -117,13 +118,13 @@ pub fn LineUp.fit_frame(self, frame: [Angles], previous: [Angles]) -> List<Fit> 
     every to, each in result { is_copy(each, frame[to]) }
   }
 
-  spec is_copied = @copies_every_joint() and allows_frame(@target, frame)
+  spec comes_back = @copies_every_joint() and allows_frame(@target, frame)
   facings = @source.facings(frame)
   turns = List.filled_by(facings.size, from => facings[from].times(@source_stance[from].inverse()))
 
   var fits = @target.joints().map(joint => Fit { angles: joint.rest, wanted: joint.rest })
 
-  // How each joint really faces, if a hit has put it off its aim. Rounding doesn't count.
+  // How each joint really faces, if a hit has put it off its aim. Slighter clamping doesn't count.
   var strays = List<Rotation?>.filled(fits.size, none)
   for step, to in @target.top_down {
     invariant fits.size == strays.size == previous.size
@@ -135,7 +136,7 @@ pub fn LineUp.fit_frame(self, frame: [Angles], previous: [Angles]) -> List<Fit> 
       if @is_mapped(done) { is_fitted(@target.joints()[done], fits[done]) }
     }
 
-    invariant if is_copied {
+    invariant if comes_back {
       (every stray in strays { stray is none })
         and every done in @target.top_down[..step] { is_copy(fits[done], frame[done]) }
     }
@@ -147,7 +148,7 @@ pub fn LineUp.fit_frame(self, frame: [Angles], previous: [Angles]) -> List<Fit> 
     gimbal = Gimbal { order: joint.order, rest: joint.rest, limits: joint.limits }
     makes_up = stray_parent is not none and @links[to]?.is_pinned == true
     if @links[to] is some(link) {
-      fits[to] = if link.is_direct and not makes_up {
+      fits[to] = if link.is_copied and not makes_up {
         gimbal.fit_written(frame[link.from], previous[to])
       } else {
         base = if makes_up { real_parent } else { aimed_parent }
@@ -174,9 +175,9 @@ pub spec fn LineUp.is_mapped(self, to: Int) -> Bool {
   0 <= to < @links.size and @links[to] is not none
 }
 
-// Each joint is direct, and follows the source joint that's in the same position.
+// Each joint is copied from the source joint that's in the same position.
 pub spec fn LineUp.copies_every_joint(self) -> Bool {
-  every to, each in @links { each is some(link) and link.is_direct and link.from == to }
+  every to, each in @links { each is some(link) and link.is_copied and link.from == to }
 }
 
 pub spec fn allows_frame(rig: Skeleton, frame: [Angles]) -> Bool {

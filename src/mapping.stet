@@ -2,8 +2,7 @@
 
 must not panic
 
-import ./euler { Angles, Axis, Order, Rotation }
-import ./fit
+import ./euler { Angles, Axis, Order, Rotation, degrees_apart, float_error }
 import ./skeleton { Skeleton }
 
 // All that doesn't change between frames is multiplied out into `before` and `after`.
@@ -11,7 +10,7 @@ pub type Mapping {
   pub readonly from: Size,
   // True if the joints have the same order and rest the same way, so that the source's angles mean
   // the same thing on the target.
-  pub readonly is_direct: Bool,
+  pub readonly is_alike: Bool,
   source_order: Order,
   before: Rotation,
   after: Rotation,
@@ -21,10 +20,10 @@ pub type Mapping {
 pub fn Mapping.new(source: Skeleton, from: Size, target: Skeleton, to: Size) -> Mapping {
   require from < source.joints().size, to < target.joints().size
   claim result.from == from
-  claim if identical(source.joints(), target.joints()) and from == to { result.is_direct }
+  claim if identical(source.joints(), target.joints()) and from == to { result.is_alike }
 
   // Angles are copied between like joints, and never where they'd mean different things.
-  claim result.is_direct
+  claim result.is_alike
     == (source.joints()[from].order == target.joints()[to].order
       and (every axis: Axis {
         is_same_angle(source.joints()[from].rest.about(axis), target.joints()[to].rest.about(axis))
@@ -40,13 +39,13 @@ pub fn Mapping.new(source: Skeleton, from: Size, target: Skeleton, to: Size) -> 
   before = target_joint.rest_rotation().times(reframe).times(source_joint.rest_rotation().inverse())
 
   // The joints' own rests are compared as angles, since limits are written for one spelling.
-  is_direct = source_joint.order == target_joint.order
+  is_alike = source_joint.order == target_joint.order
     and Axis.all.all(
       axis => is_same_angle(source_joint.rest.about(axis), target_joint.rest.about(axis))
     )
     and face_alike(source.world_rest(from), target.world_rest(to))
 
-  Mapping { from, is_direct, source_order: source_joint.order, before, after: reframe.inverse() }
+  Mapping { from, is_alike, source_order: source_joint.order, before, after: reframe.inverse() }
 }
 
 // Returns the target joint's rotation from its parent, given the source joint's.
@@ -55,11 +54,11 @@ pub fn Mapping.rotation(self, source_angles: Angles) -> Rotation {
 }
 
 // True if two angles differ only by whole turns and floating-point error.
-fn is_same_angle(a: F64, b: F64) -> Bool { a == b or fit.degrees_apart(a, b) <= fit.rounding }
+fn is_same_angle(a: F64, b: F64) -> Bool { a == b or degrees_apart(a, b) <= float_error }
 
 // True if two rotations differ only by floating-point error.
 internal fn face_alike(a: Rotation, b: Rotation) -> Bool {
   // The bits are compared too, so that a rotation is proved like itself without any arithmetic.
   a.parts.map(part => part.bits()) == b.parts.map(part => part.bits())
-    or a.inverse().times(b).to_rotation_vector().length().to_degrees() <= fit.rounding
+    or a.inverse().times(b).to_rotation_vector().length().to_degrees() <= float_error
 }

@@ -6,7 +6,7 @@
 
 part of fit
 
-// A wave in the overlap that's lower than this leaves poses within about `rounding` of each other.
+// If a wave in the overlap is lower than this, its poses are equally near, to about `float_error`.
 const flat = 1e-7
 
 // Among equally near poses, this takes the nearest to `previous`. An axis that has room for whole
@@ -23,7 +23,9 @@ fn Gimbal.nearest_pose(self, asked: Angles, previous: Angles, anchor: Angles) ->
   (nearest, least) = scored.min_by(((_, miss)) => miss) else panic("some axis has a range")
   var best = nearest
   for (pose, miss) in scored {
-    if miss <= least + rounding and moves_less(pose, best, previous) and @is_settled(goal, pose) {
+    if miss <= least + float_error
+        and moves_less(pose, best, previous)
+        and @is_settled(goal, pose) {
       best = pose
     }
   }
@@ -40,7 +42,7 @@ fn moves_less(a: Angles, b: Angles, previous: Angles) -> Bool {
     squared_gain += by_b * by_b - by_a * by_a
   }
 
-  if gain.abs() <= rounding { squared_gain > 0.0 } else { gain > 0.0 }
+  if gain.abs() <= float_error { squared_gain > 0.0 } else { gain > 0.0 }
 }
 
 // False if some axis could still turn toward the goal. The miss hardly grows beside the nearest
@@ -49,7 +51,7 @@ fn Gimbal.is_settled(self, goal: Rotation, pose: Angles) -> Bool {
   Axis.all.all(axis => {
     angle = pose.about(axis)
     turned = limits.clamp_to(@limits.about(axis), angle + @best_turn(goal, pose, axis))
-    (turned - angle).abs() <= rounding
+    (turned - angle).abs() <= float_error
   })
 }
 

@@ -5,7 +5,7 @@ import ./limits { Limits, Range }
 import ./model { matrix }
 import ./skeleton { Joint }
 
-// Amounts that are this close are equal. It's well under the package's allowance for rounding.
+// Amounts that are this close are equal. It's well under the package's `float_error`.
 const noise = 1e-7
 
 // Returns a spelling of the same rotation that the joint should have taken in place of `chosen`.

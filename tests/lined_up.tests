@@ -258,7 +258,7 @@ test "a stance that's off by just the tolerance still counts" {
   expect clip.frames[0][0].x.is_near(20.0 + tolerance, 1e-9)
 }
 
-test "a pinned joint doesn't make up for rounding above it" {
+test "a pinned joint doesn't make up for clamping that's too slight to be a hit" {
   clip = move_leg([wound_pose(100.000001)], ["foot"])
   expect clip.frames == [wound_pose(100.0)] and hits_of(clip) == []
 }
