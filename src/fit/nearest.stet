@@ -16,7 +16,7 @@ fn Gimbal.nearest_pose(self, asked: Angles, previous: Angles, anchor: Angles) ->
 
   goal = euler.to_rotation(asked, @order)
   scored = @candidates(goal, @limits.clamp(previous)).map(angles => {
-    pose = @bring_within(angles, anchor)
+    pose = @wind_and_clamp(angles, anchor)
     (pose, euler.degrees_between(pose, asked, @order))
   })
 
@@ -124,18 +124,4 @@ fn turn(angles: Angles, axis: Axis, degrees: F64) -> Angles {
     :y => Angles { ..angles, y: angles.y + degrees }
     :z => Angles { ..angles, z: angles.z + degrees }
   }
-}
-
-fn Gimbal.bring_within(self, angles: Angles, anchor: Angles) -> Angles {
-  Angles {
-    x: bring_angle_within(@limits.x, angles.x, anchor.x),
-    y: bring_angle_within(@limits.y, angles.y, anchor.y),
-    z: bring_angle_within(@limits.z, angles.z, anchor.z),
-  }
-}
-
-// An angle that has no room for a whole turn isn't wound, which could round it off its range's end.
-fn bring_angle_within(limit: Range?, angle: F64, anchor: F64) -> F64 {
-  if limit is some(range) and range.has(angle) and not is_free(limit) { return angle }
-  limits.clamp_to(limit, wind_angle(limit, angle, anchor))
 }
