@@ -8,6 +8,8 @@ fn Gimbal.degrees_from_lock(self, angles: Angles) -> F64 {
   (angles.about(@order.middle).floor_mod(180.0) - 90.0).abs()
 }
 
+fn Gimbal.is_locked(self, angles: Angles) -> Bool { @degrees_from_lock(angles) <= float_error }
+
 // In gimbal lock, the rotation depends only on `first + sign * last`. This returns that sign.
 fn Gimbal.lock_sign(self, angles: Angles) -> F64 {
   is_cyclic = @order is :xyz | :yzx | :zxy
@@ -15,63 +17,57 @@ fn Gimbal.lock_sign(self, angles: Angles) -> F64 {
   if is_cyclic == is_up { 1.0 } else { -1.0 }
 }
 
-fn Gimbal.spell_locked(self, plain: Angles, previous: Angles) -> Angles {
-  spellings = @splits(plain, [previous]).map(split => @wind(split, previous))
-  var best = spellings.first() else panic("each axis has a stop")
-  for angles in spellings {
-    if @cost(angles, previous).is_below(@cost(best, previous)) { best = angles }
-  }
-
-  best
-}
-
-// Keeps `given` unless another spelling passes the limits less. Of those that pass them least, this
-// takes the nearest to `previous`, and among equally near ones, the nearest to `given`.
-fn Gimbal.respell_locked(self, given: Angles, previous: Angles) -> Angles {
+// Returns the split that passes the limits least, and among equals, the nearest to `previous`. If
+// the angles were `written` for this joint, they're a split too, and ties go to the nearest to
+// them.
+fn Gimbal.best_split(self, locked: Angles, previous: Angles, written: Angles?) -> Angles {
   // This sends an axis that's half a turn from `previous` to the side where it was written.
-  anchor = lean(previous, given, float_error / 2.0)
-  written_cost = @cost(given, previous)
-  var best = given, least = written_cost
-  for split in @splits(given, [given, previous]) {
+  anchor = if written is some(given) { lean(previous, given, float_error / 2.0) } else { previous }
+
+  var best = written.map(given => (given, @cost(given, previous)))
+  for split in @splits(locked, previous, written) {
     angles = @wind(split, anchor)
     cost = @cost(angles, previous)
-    is_better = if cost.is_tied_with(least) {
-      @cost(angles, given).moved < @cost(best, given).moved - float_error
-    } else {
-      cost.is_below(least)
+    if best is some((leader, least)) {
+      is_better = if written is some(given) and cost.is_tied_with(least) {
+        @cost(angles, given).moved < @cost(leader, given).moved - float_error
+      } else {
+        cost.is_below(least)
+      }
+
+      if not is_better { continue }
     }
 
-    if is_better { (best, least) = (angles, cost) }
+    best = (angles, cost)
   }
 
-  if written_cost.outside - least.outside > float_error { best } else { given }
+  best?.0 else panic("each axis has a stop")
 }
 
-// In gimbal lock, the outer axes can split their turn in any way. This returns the splits that put
-// an axis where one of `poses` has it, or at an end of its range. Between those, every cost changes
+// Returns the splits that put an outer axis at one of its stops. Between those, every cost changes
 // steadily, so the best split is among them. They still have to be wound.
-fn Gimbal.splits(self, locked: Angles, poses: [Angles]) -> List<Angles> {
+fn Gimbal.splits(self, locked: Angles, previous: Angles, written: Angles?) -> List<Angles> {
   sign = @lock_sign(locked)
   middle = locked.about(@order.middle)
   total = locked.about(@order.first) + sign * locked.about(@order.last)
 
   var splits = List<Angles>()
-  splits.reserve(2 * (poses.size + 2))
-  @visit_stops(
-    @order.last,
-    poses,
-    last => splits.push(@order.angles(total - sign * last, middle, last)),
-  )
-  @visit_stops(
-    @order.first,
-    poses,
-    first => splits.push(@order.angles(first, middle, sign * (total - first))),
-  )
+  splits.reserve(8)  // Each axis has up to four stops.
+  @visit_stops(@order.last, previous, written, last => {
+    splits.push(@order.angles(total - sign * last, middle, last))
+  })
+
+  @visit_stops(@order.first, previous, written, first => {
+    splits.push(@order.angles(first, middle, sign * (total - first)))
+  })
+
   splits
 }
 
-fn Gimbal.visit_stops(self, axis: Axis, poses: [Angles], visit: fn(F64)) {
-  for pose in poses { visit(pose.about(axis)) }
+// An axis's stops are where it was written, where it was before, and the ends of its range.
+fn Gimbal.visit_stops(self, axis: Axis, previous: Angles, written: Angles?, visit: fn(F64)) {
+  if written is some(given) { visit(given.about(axis)) }
+  visit(previous.about(axis))
   range = @limits.about(axis) else return
   for end in [range.low, range.high] { visit(end) }
 }

@@ -8,7 +8,7 @@ part of fit
 
 // Returns the spelling that passes the limits least, and among equals, the nearest to `previous`.
 fn Gimbal.spell(self, plain: Angles, previous: Angles) -> Angles {
-  if @degrees_from_lock(plain) <= float_error { return @spell_locked(plain, previous) }
+  if @is_locked(plain) { return @best_split(plain, previous, written: none) }
 
   (a, b) = (@wind(plain, anchor: previous), @wind(@flip(plain), anchor: previous))
   if @evades_limit(a, previous) { return b }
@@ -18,11 +18,18 @@ fn Gimbal.spell(self, plain: Angles, previous: Angles) -> Angles {
 
 // Keeps the spelling that was written, unless another passes the limits less.
 fn Gimbal.respell(self, given: Angles, previous: Angles) -> Angles {
-  if @degrees_from_lock(given) <= float_error { return @respell_locked(given, previous) }
+  if @is_locked(given) {
+    split = @best_split(given, previous, written: given)
+    return if @passes_less(split, given) { split } else { given }
+  }
 
   (kept, other) = (@wind(given, anchor: given), @wind(@flip(given), anchor: previous))
-  gain = @cost(kept, previous).outside - @cost(other, previous).outside
-  if gain > float_error and not @evades_limit(other, previous) { other } else { kept }
+  if @passes_less(other, kept) and not @evades_limit(other, previous) { other } else { kept }
+}
+
+// True if `a` passes the limits less than `b` does, by more than floating-point error.
+fn Gimbal.passes_less(self, a: Angles, b: Angles) -> Bool {
+  @cost(b, anchor: a).outside - @cost(a, anchor: a).outside > float_error
 }
 
 // Returns the other spelling of the same rotation.
@@ -34,19 +41,22 @@ fn Gimbal.flip(self, angles: Angles) -> Angles {
   )
 }
 
-// The degrees by which an angle, or all three, pass their limits, and by which they've moved.
+// The degrees by which an angle, or all three, pass their limits, and by which they've moved from
+// an anchor.
 data Cost { outside: F64, moved: F64 }
 
 // Compares by `outside`, and then by `moved`. On a middle axis of 0 to 180, both spellings are
 // equally far outside, and if floating-point error settled that, the joint would keep flipping.
 fn Cost.is_below(self, other: Cost) -> Bool {
-  is_tied = (@outside - other.outside).abs() <= float_error
-  if is_tied { @moved < other.moved } else { @outside < other.outside }
+  if are_equal(@outside, other.outside) { @moved < other.moved } else { @outside < other.outside }
 }
 
 fn Cost.is_tied_with(self, other: Cost) -> Bool {
-  (@outside - other.outside).abs() <= float_error and (@moved - other.moved).abs() <= float_error
+  are_equal(@outside, other.outside) and are_equal(@moved, other.moved)
 }
+
+// True if two numbers of degrees differ only by floating-point error.
+fn are_equal(a: F64, b: F64) -> Bool { (a - b).abs() <= float_error }
 
 fn Gimbal.cost(self, angles: Angles, anchor: Angles) -> Cost {
   var outside = 0.0, moved = 0.0
