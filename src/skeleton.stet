@@ -2,7 +2,7 @@
 
 must only panic explicitly
 
-import idmap { Groups, Id, IdMap, NamedIdMap }
+import idmap { NamedIdMap }
 import extra/space
 import ./euler { Angles, Order, Rotation }
 import ./limits { Limits }
@@ -37,18 +37,17 @@ pub SkeletonError is Shown {
 
 pub type Skeleton {
   internal readonly named: NamedIdMap<Text, Joint>,
-  // Each joint's rest rotation from the world, in the order of the joints.
-  world_rests: List<Rotation>,
   // The position of each joint's parent.
   internal readonly parents: List<Size?>,
   // The joints' positions, with each parent before its children.
   internal readonly top_down: List<Size>,
+  // How each joint faces in the rest pose.
+  world_rests: List<Rotation>,
 }
-  claim @world_rests.size == @named.by_id.values.size
-  claim are_world_rests(@world_rests, @named.by_id.values)
-  claim are_parents(@parents, @named.by_id.values)
+  claim are_parents(@parents, @named.by_id.values) and has_no_loop(@named.by_id.values)
   claim is_top_down(@top_down, @named.by_id.values)
   claim every at in 0..@parents.size { @top_down.has(at) }
+  claim are_facings(@world_rests, @named.by_id.values, @named.by_id.values.map(joint => joint.rest))
   claim finds_by_name(@named)
   claim every joint in @named.by_id.values { limits.are_angles(joint.rest) }
 
@@ -74,13 +73,10 @@ pub fn Skeleton.new(joints: [Joint]) -> Skeleton fails SkeletonError {
     if named.add(joint.name, joint) is none { fail :duplicate_name(joint.name) }
   }
 
-  links = link_parents(named)
-  (world_rests, top_down) = compose_rests(named.by_id, links)
-  parents = List.filled_by(joints.size, at => {
-    links.owner_of(named.by_id.id_at(at)).map(id => named.by_id.position_of(id))
-  })
-
-  Skeleton { named, world_rests, parents, top_down }
+  parents = find_parents(named)
+  top_down = order_top_down(joints, parents)
+  world_rests = find_facings(joints, parents, top_down, joints.map(joint => joint.rest))
+  Skeleton { named, parents, top_down, world_rests }
 }
 
 // Returns the joints in the order that they were given, which is also the order of a frame.
@@ -109,13 +105,7 @@ internal fn Skeleton.facings(self, pose: [Angles]) -> List<Rotation> {
   require pose.size == @joints().size
   claim result.size == pose.size
 
-  var facings = List<Rotation>.filled(pose.size, space.Quat.identity())
-  for at in @top_down {
-    own = euler.to_rotation(pose[at], @joints()[at].order)
-    facings[at] = if @parents[at] is some(parent) { facings[parent].times(own) } else { own }
-  }
-
-  facings
+  find_facings(@joints(), @parents, @top_down, pose)
 }
 
 // Returns, for each joint, whether a marked joint is somewhere below it.
@@ -149,92 +139,88 @@ pub fn are_above(tree: Skeleton, marks: [Bool]) -> List<Bool> {
   above
 }
 
-fn link_parents(named: NamedIdMap<Text, Joint>) -> Groups<Joint, Joint> fails SkeletonError {
+fn find_parents(named: NamedIdMap<Text, Joint>) -> List<Size?> fails SkeletonError {
   proved require finds_by_name(named)
   claim succeeds == has_every_parent(named.by_id.values)
-  claim if succeeds { result.joins(named.by_id, named.by_id) }
-  claim if succeeds { links_parents(result, named.by_id, named.by_id.values.size) }
+  claim if succeeds { are_parents(result, named.by_id.values) }
 
-  var parents = Groups<Joint, Joint>.new()
-  for position, joint in named.by_id.values {
+  var parents = List<Size?>.filled(named.by_id.size(), none)
+  for at, joint in named.by_id.values {
     name = joint.parent else continue
     parent = named.find(name) else fail :unknown_parent(joint.name)
-    parents.put(parent, named.by_id.id_at(position))
+    parents[at] = named.by_id.position_of(parent)
   }
 
   parents
 }
 
-// Works out each joint's rest rotation from the world. It climbs to the nearest ancestor that's
-// done and comes back down, with no recursion, so a chain can be any length. It also returns the
-// joints' positions in the order that they were done.
-fn compose_rests(
-  joints: IdMap<Joint>,
-  parents: Groups<Joint, Joint>,
-) -> (List<Rotation>, List<Size>) fails SkeletonError {
-  proved require parents.joins(joints, joints), links_parents(parents, joints, joints.values.size)
-  claim succeeds == has_no_loop(joints.values)
+// Lists the joints' positions, with each parent before its children. From each joint, it climbs to
+// the nearest ancestor that's listed and comes back down, so a chain of any length needs no stack.
+fn order_top_down(joints: [Joint], parents: [Size?]) -> List<Size> fails SkeletonError {
+  proved require are_parents(parents, joints)
+  claim succeeds == has_no_loop(joints)
   claim if succeeds {
-    result.0.size == joints.values.size and are_world_rests(result.0, joints.values)
+    is_top_down(result, joints) and every at in 0..joints.size { result.has(at) }
   }
 
-  claim if succeeds {
-    is_top_down(result.1, joints.values) and every at in 0..joints.values.size { result.1.has(at) }
-  }
+  var top_down = List<Size>(), is_listed = List.filled(joints.size, false)
+  for start in 0..joints.size {
+    invariant are_listed(joints, is_listed, top_down)
+    invariant every at in 0..start { is_listed[at] }
 
-  spec all = joints.values
-  var world_rests = Map<Id<Joint>, Rotation>(), in_order = List<Rotation>()
-  var top_down = List<Size>()
-  for position in 0..joints.size() {
-    invariant in_order.size == position and are_world_rests(in_order, all)
-    invariant are_done(joints, world_rests)
-    invariant every at in 0..position { is_rooted(all, at, all.size) and top_down.has(at) }
-    invariant is_top_down(top_down, all)
-    invariant every done, _ in world_rests { top_down.has(joints.position_of(done)) }
-
-    id = joints.id_at(position)
-    var chain = List<Id<Joint>>(), next = some(id)
-    while next is some(ancestor) and not world_rests.has(ancestor) {
-      invariant if next is some(link) { joints.has(link) }
-      invariant every link in chain { joints.has(link) }
-      invariant (chain.first() else next) == id
-      invariant every at, link in chain { parents.owner_of(link) == (chain.get(at + 1) else next) }
-      invariant if is_rooted(all, position, all.size) and next is some(link) {
-        is_rooted(all, joints.position_of(link), all.size - chain.size)
+    var chain = List<Size>(), next: Size? = start
+    while next is some(at) and not is_listed[at] {
+      invariant if next is some(link) { link < joints.size }
+      invariant every link in chain { link < joints.size }
+      invariant (chain.first() else next) == start
+      invariant every step, link in chain { parents[link] == (chain.get(step + 1) else next) }
+      invariant if is_rooted(joints, start, joints.size) and next is some(link) {
+        is_rooted(joints, link, joints.size - chain.size)
       }
 
-      decreases joints.values.size - chain.size
+      decreases joints.size - chain.size
 
       // A chain with more links than there are joints has gone around a loop.
-      if chain.size >= joints.size() { fail SkeletonError.own_ancestor(joints.at(ancestor).name) }
-      chain.push(ancestor)
-      next = parents.owner_of(ancestor)
+      if chain.size >= joints.size { fail SkeletonError.own_ancestor(joints[at].name) }
+      chain.push(at)
+      next = parents[at]
     }
 
-    var rotation: Rotation = space.Quat.identity()
-    if next is some(done) { rotation = world_rests[done] }
-    for at, link in reverse chain {
-      invariant are_done(joints, world_rests)
-      invariant is_top_down(top_down, all)
-      invariant every earlier in 0..position { top_down.has(earlier) }
-      invariant every done, _ in world_rests { top_down.has(joints.position_of(done)) }
-      invariant match chain.get(at) else next {
-        some(done) => identical(world_rests.get(done), some(rotation))
-        none => identical(rotation, space.Quat.identity())
-      }
+    for step, at in reverse chain {
+      invariant are_listed(joints, is_listed, top_down)
+      invariant every earlier in 0..start { is_listed[earlier] }
+      invariant if (chain.get(step) else next) is some(above) { is_listed[above] }
 
-      rotation = rotation.times(joints.at(link).rest_rotation())
-      world_rests[link] = rotation
-      top_down.push(joints.position_of(link))
+      is_listed[at] = true
+      top_down.push(at)
     }
-
-    proof pigeonhole(world_rests.keys(), key => key, joints.ids())
-    prove world_rests.size <= all.size
-    prove world_rests.has(id)
-    in_order.push(rotation)
   }
 
-  (in_order, top_down)
+  top_down
+}
+
+fn find_facings(
+  joints: [Joint],
+  parents: [Size?],
+  top_down: [Size],
+  pose: [Angles],
+) -> List<Rotation> {
+  proved require are_parents(parents, joints), has_no_loop(joints), pose.size == joints.size
+  proved require is_top_down(top_down, joints), every at in 0..joints.size { top_down.has(at) }
+  claim are_facings(result, joints, pose)
+
+  var facings = List<Rotation>.filled(pose.size, space.Quat.identity())
+  for step, at in top_down {
+    invariant facings.size == joints.size
+    invariant every done in top_down[..step] {
+      identical(facings[done], facing_of(joints, pose, done, joints.size))
+    }
+
+    own = euler.to_rotation(pose[at], joints[at].order)
+    facings[at] = if parents[at] is some(parent) { facings[parent].times(own) } else { own }
+  }
+
+  facings
 }
 
 internal fn Joint.rest_rotation(self) -> Rotation { euler.to_rotation(@rest, @order) }
@@ -289,50 +275,47 @@ spec fn is_top_down(order: [Size], joints: [Joint]) -> Bool {
   }
 }
 
-spec fn are_world_rests(rotations: [Rotation], joints: [Joint]) -> Bool {
-  every at, rotation in rotations { identical(rotation, world_rest_of(joints, at, joints.size)) }
+// The joints that are marked are those in the list. Each came after its parent, so its way up
+// passes no more joints than are marked.
+spec fn are_listed(joints: [Joint], is_listed: [Bool], top_down: [Size]) -> Bool {
+  is_listed.size == joints.size and is_top_down(top_down, joints) and every at in 0..joints.size {
+    is_listed[at] == top_down.has(at)
+      and if is_listed[at] { is_rooted(joints, at, is_listed.count(mark => mark)) }
+  }
 }
 
-// The product of the rest rotations from a root down to this joint, if `is_rooted` holds.
-spec fn world_rest_of(joints: [Joint], at: Int, most: Int) -> Rotation {
+spec fn are_facings(facings: [Rotation], joints: [Joint], pose: [Angles]) -> Bool {
+  facings.size == joints.size
+    and every at, facing in facings { identical(facing, facing_of(joints, pose, at, joints.size)) }
+}
+
+// The product of a pose's rotations from a root down to this joint, if `is_rooted` holds.
+spec fn facing_of(joints: [Joint], pose: [Angles], at: Int, most: Int) -> Rotation {
   origin: Rotation = space.Quat.identity()
   if most <= 0 { return origin }
   joint = joints.get(at) else return origin
-  parent = parent_of(joints, joint) else return origin.times(joint.rest_rotation())
-  world_rest_of(joints, parent, most - 1).times(joint.rest_rotation())
-}
-
-// The first `count` joints are linked to their parents, and the rest aren't linked yet.
-spec fn links_parents(parents: Groups<Joint, Joint>, joints: IdMap<Joint>, count: Int) -> Bool {
-  every at, joint in joints.values {
-    if at < count and parent_of(joints.values, joint) is some(parent) {
-      parents.owner_of(joints.id_at(at)) == joints.id_at(parent)
-    } else {
-      parents.owner_of(joints.id_at(at)) is none
-    }
-  }
-}
-
-// A joint is only done after its parent, so its way up passes no more joints than are done.
-spec fn are_done(joints: IdMap<Joint>, world_rests: Map<Id<Joint>, Rotation>) -> Bool {
-  every id, rotation in world_rests {
-    joints.has(id)
-      and is_rooted(joints.values, joints.position_of(id), world_rests.size)
-      and identical(
-        rotation,
-        world_rest_of(joints.values, joints.position_of(id), world_rests.size),
-      )
-  }
+  angles = pose.get(at) else return origin
+  own = euler.to_rotation(angles, joint.order)
+  parent = parent_of(joints, joint) else return own
+  facing_of(joints, pose, parent, most - 1).times(own)
 }
 
 proof fn stays_rooted(joints: [Joint], at: Int, most: Int, more: Int) {
   about is_rooted(joints, at, most), is_rooted(joints, at, more)
-  claim if is_rooted(joints, at, most) and most <= more {
-    is_rooted(joints, at, more)
-      and identical(world_rest_of(joints, at, more), world_rest_of(joints, at, most))
-  }
+  claim if is_rooted(joints, at, most) and most <= more { is_rooted(joints, at, more) }
 
   if most > 0 and joints.get(at) is some(joint) and parent_of(joints, joint) is some(parent) {
     stays_rooted(joints, parent, most - 1, more - 1)
+  }
+}
+
+proof fn keeps_facing(joints: [Joint], pose: [Angles], at: Int, most: Int, more: Int) {
+  about facing_of(joints, pose, at, most), facing_of(joints, pose, at, more)
+  claim if is_rooted(joints, at, most) and most <= more {
+    identical(facing_of(joints, pose, at, more), facing_of(joints, pose, at, most))
+  }
+
+  if most > 0 and joints.get(at) is some(joint) and parent_of(joints, joint) is some(parent) {
+    keeps_facing(joints, pose, parent, most - 1, more - 1)
   }
 }
