@@ -3,23 +3,6 @@
 
 part of retarget
 
-// Joint names with their angles, written as in a frame. Joints that it doesn't name stand at rest.
-pub type Stance = List<(Text, Angles)>
-
-pub data LinedUpClip { frames: List<Frame>, report: LinedUpReport }
-
-pub data LinedUpReport {
-  // One for each target joint, in the skeleton's order.
-  joints: List<JointReport>,
-  // The unmapped source joints that have a mapped joint somewhere below, in the skeleton's order.
-  // Their motion is carried to it.
-  carried_sources: List<Text>,
-  // The other unmapped source joints. Their motion is left out.
-  unused_sources: List<Text>,
-  // In order of frame, and then of joint.
-  hits: List<LimitHit>,
-}
-
 // Retargets frames so that each mapped joint has the same turn as its source. A joint's turn is its
 // rotation about the world's axes since its skeleton's stance, including that of the joints above
 // it. The two stances should pose the skeletons alike. `pins` names mapped target joints that make
@@ -285,7 +268,7 @@ fn split_unmapped(source: Skeleton, names: [(Text, Text)]) -> (List<Text>, List<
   (carried, unused)
 }
 
-// The claims above are written in these terms, and in those of retarget.stet.
+// The claims above are written in these terms, and in those of clip.stet and report.stet.
 
 spec fn are_split(
   source: Skeleton,
