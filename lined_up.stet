@@ -32,12 +32,14 @@ pub fn transfer_lined_up(
 
   // Rounding never changes the report, and moves only mapped joints, by less than a unit.
   claim if succeeds {
-    unrounded = line_up_unrounded(source, target, names, frames, source_stance, target_stance, pins)
+    unrounded =
+      transfer_lined_up_unrounded(source, target, names, frames, source_stance, target_stance, pins)
     identical(result.report, unrounded.report)
       and are_rounded_frames(result.report.joints, places, unrounded.frames, result.frames)
   }
 
-  var clip = line_up_unrounded(source, target, names, frames, source_stance, target_stance, pins)
+  var clip =
+    transfer_lined_up_unrounded(source, target, names, frames, source_stance, target_stance, pins)
   if places is some(asked) {
     round_frames(target, clip.report.joints, asked, edit clip.frames)
   }
@@ -46,7 +48,7 @@ pub fn transfer_lined_up(
 }
 
 // This is all that `transfer_lined_up` does if it isn't asked to round.
-fn line_up_unrounded(
+fn transfer_lined_up_unrounded(
   source: Skeleton,
   target: Skeleton,
   names: [(Text, Text)],
@@ -219,7 +221,7 @@ fn add_hits(target: Skeleton, number: Size, fits: [Fit], edit hits: List<LimitHi
       is_listed(hits, number, target.joints()[done], fits[done].wanted)
     }
 
-    gimbal = Gimbal { order: joint.order, rest: joint.rest, limits: joint.limits }
+    gimbal = Gimbal.of(joint)
     wanted = fits[to].wanted
     axes = gimbal.hit_axes(wanted)
     if not axes.is_empty() {

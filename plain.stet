@@ -215,7 +215,7 @@ fn pose_frame(
 
     mapping = mappings[to] else continue
     given = frame[mapping.from]
-    gimbal = Gimbal { order: joint.order, rest: joint.rest, limits: joint.limits }
+    gimbal = Gimbal.of(joint)
     Fit { angles, wanted } = if mapping.is_alike {
       gimbal.fit_written(given, previous[to])
     } else {
@@ -271,7 +271,7 @@ spec fn is_posed(joint: Joint, maybe_mapping: Mapping?, frame: [Angles], angles:
 
 // What a joint's angles would be if they weren't clamped. This arithmetic is only tested.
 spec fn wanted_angles(joint: Joint, mapping: Mapping, given: Angles, previous: Angles) -> Angles {
-  gimbal = Gimbal { order: joint.order, rest: joint.rest, limits: joint.limits }
+  gimbal = Gimbal.of(joint)
   if mapping.is_alike { return gimbal.fit_written(given, previous).wanted }
   gimbal.fit(mapping.rotation(given), previous).wanted
 }

@@ -19,7 +19,7 @@ import ./src/mapping { Mapping }
 import ./src/name_map
 import ./src/pin
 import ./src/places as rounding
-import ./src/skeleton
+import ./src/skeleton { keeps_to_limits }
 import ./src/stance
 
 pub type Angles = euler.Angles

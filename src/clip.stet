@@ -41,11 +41,6 @@ spec fn is_frame_of(source: Skeleton, frame: [Angles]) -> Bool {
   frame.size == source.joints().size and every angles in frame { limits.are_angles(angles) }
 }
 
-spec fn keeps_to_limits(target: Skeleton, pose: [Angles]) -> Bool {
-  pose.size == target.joints().size
-    and every at, joint in target.joints() { joint.limits.allows(pose[at]) }
-}
-
 // Without `places`, the frames are just as they were.
 spec fn are_rounded_frames(
   joints: [JointReport],

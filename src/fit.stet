@@ -13,6 +13,7 @@ must only panic explicitly
 
 import ./euler { Angles, Axis, Order, Rotation, degrees_apart, float_error, nearest_turn }
 import ./limits { Limits, Range }
+import ./skeleton { Joint }
 
 // A range that's at least this wide counts as a full turn. The 1e-9 lets in one that's written as
 // just `float_error` short, such as 152.3 to 512.29999, whose F64s are a hair closer than that.
@@ -20,6 +21,10 @@ const full_turn = 360.0 - float_error - 1e-9
 
 // What the angles of one joint are measured by.
 pub data Gimbal { order: Order, rest: Angles, limits: Limits }
+
+pub fn Gimbal.of(joint: Joint) -> Gimbal {
+  Gimbal { order: joint.order, rest: joint.rest, limits: joint.limits }
+}
 
 // `wanted` spells the rotation that was asked for, and `angles` is what the limits left of it.
 pub data Fit { angles: Angles, wanted: Angles }

@@ -6,7 +6,7 @@ import extra/space
 import ./euler { Angles, Rotation }
 import ./fit { Fit, Gimbal }
 import ./mapping { Mapping }
-import ./skeleton { Joint, Skeleton }
+import ./skeleton { Joint, Skeleton, keeps_to_limits }
 
 // All that doesn't change between frames.
 pub type LineUp {
@@ -114,11 +114,11 @@ pub fn LineUp.fit_frame(self, frame: [Angles], previous: [Angles]) -> List<Fit> 
     if @is_mapped(to) { is_fitted(joint, result[to]) } else { is_at_rest(joint, result[to]) }
   }
 
-  claim if @copies_every_joint() and allows_frame(@target, frame) {
+  claim if @copies_every_joint() and keeps_to_limits(@target, frame) {
     every to, each in result { is_copy(each, frame[to]) }
   }
 
-  spec comes_back = @copies_every_joint() and allows_frame(@target, frame)
+  spec comes_back = @copies_every_joint() and keeps_to_limits(@target, frame)
   facings = @source.facings(frame)
   turns = List.filled_by(facings.size, from => facings[from].times(@source_stance[from].inverse()))
 
@@ -145,7 +145,7 @@ pub fn LineUp.fit_frame(self, frame: [Angles], previous: [Angles]) -> List<Fit> 
     stray_parent = if parent is some(at) { strays[at] } else { none }
     aimed_parent = aim_above(@aims, parent).facing(turns)
     real_parent = stray_parent else aimed_parent
-    gimbal = Gimbal { order: joint.order, rest: joint.rest, limits: joint.limits }
+    gimbal = Gimbal.of(joint)
     makes_up = stray_parent is not none and @links[to]?.is_pinned == true
     if @links[to] is some(link) {
       fits[to] = if link.is_copied and not makes_up {
@@ -178,11 +178,6 @@ pub spec fn LineUp.is_mapped(self, to: Int) -> Bool {
 // Each joint is copied from the source joint that's in the same position.
 pub spec fn LineUp.copies_every_joint(self) -> Bool {
   every to, each in @links { each is some(link) and link.is_copied and link.from == to }
-}
-
-pub spec fn allows_frame(rig: Skeleton, frame: [Angles]) -> Bool {
-  frame.size == rig.joints().size
-    and every at, joint in rig.joints() { joint.limits.allows(frame[at]) }
 }
 
 // The angles are within the limits, and are the wanted ones unless those pass a limit.

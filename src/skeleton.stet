@@ -225,7 +225,12 @@ fn find_facings(
 
 internal fn Joint.rest_rotation(self) -> Rotation { euler.to_rotation(@rest, @order) }
 
-// The claims above are written in these terms.
+// The claims above, and the transfers', are written in these terms.
+
+pub spec fn keeps_to_limits(rig: Skeleton, pose: [Angles]) -> Bool {
+  pose.size == rig.joints().size
+    and every at, joint in rig.joints() { joint.limits.allows(pose[at]) }
+}
 
 // The joints have their own names and real rest angles, and make up one or more trees.
 pub spec fn is_valid(joints: [Joint]) -> Bool {
