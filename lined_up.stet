@@ -105,8 +105,15 @@ fn transfer_lined_up_unrounded(
       previous = if number == 0 { target.rest_pose() } else { result.frames[number - 1] }
       mapped = name_map.resolve(source, target, names)
       plan = plan_line_up(source, target, mapped, source_stance, target_stance, pins)
-      fits = plan.fit_frame(frame, previous)
-      is_frame_reported(result.report.hits, number, target, fits, result.frames[number])
+      are_reported(
+        result.report.hits,
+        number,
+        target.joints(),
+        :lined_up(plan),
+        frame,
+        previous,
+        result.frames[number],
+      )
     }
   }
 
@@ -132,42 +139,7 @@ fn transfer_lined_up_unrounded(
     )
   }
 
-  var output = List<Frame>(), hits = List<LimitHit>()
-  rest_pose = target.rest_pose()
-  for number, frame in frames {
-    invariant output.size == number
-    invariant every done in 0..number {
-      is_frame_of(source, frames[done]) and keeps_to_limits(target, output[done])
-    }
-
-    invariant every pose in output {
-      every to, joint in target.joints() { plan.is_mapped(to) or identical(pose[to], joint.rest) }
-    }
-
-    invariant every hit in hits {
-      hit.frame < number and is_real(target, hit) and plan.is_mapped(place(target, hit))
-    }
-
-    invariant are_in_order(target, hits)
-    invariant every done in 0..number {
-      before = if done == 0 { rest_pose } else { output[done - 1] }
-      is_frame_reported(hits, done, target, plan.fit_frame(frames[done], before), output[done])
-    }
-
-    invariant if plan.copies_every_joint() {
-      every done in 0..number {
-        if keeps_to_limits(target, frames[done]) {
-          identical(output[done], frames[done]) and every hit in hits { hit.frame != done }
-        }
-      }
-    }
-
-    check_frame(source, number, frame)
-    fits = plan.fit_frame(frame, output.last() else rest_pose)
-    add_hits(target, number, fits, edit hits)
-    output.push(fits.map(each => each.angles))
-  }
-
+  (poses, hits) = pose_clip(source, target, :lined_up(plan), frames)
   (carried, unused) = split_unmapped(source, names)
   report = LinedUpReport {
     joints: report_joints(source, target, sources),
@@ -176,7 +148,7 @@ fn transfer_lined_up_unrounded(
     hits,
   }
 
-  LinedUpClip { frames: output, report }
+  LinedUpClip { frames: poses, report }
 }
 
 fn plan_line_up(
@@ -196,38 +168,6 @@ fn plan_line_up(
   target_pose = stance.resolve(target, :target, target_stance)
   pinned = pin.resolve(target, sources, pins)
   LineUp(source, target, sources, pinned, source_pose, target_pose)
-}
-
-// Adds a hit for each joint that wanted to pass its limits in one frame.
-fn add_hits(target: Skeleton, number: Size, fits: [Fit], edit hits: List<LimitHit>) {
-  proved require fits.size == target.joints().size
-  proved require every hit in hits { hit.frame < number }
-  proved require are_in_order(target, hits)
-
-  claim extends(hits, old hits) and are_in_order(target, hits)
-  claim every hit in hits[(old hits).size..] {
-    hit.frame == number and is_hit_of(target, fits, hit)
-  }
-
-  claim every to, joint in target.joints() { is_listed(hits, number, joint, fits[to].wanted) }
-
-  for to, joint in target.joints() {
-    invariant extends(hits, old hits) and are_in_order(target, hits)
-    invariant every hit in hits[(old hits).size..] {
-      hit.frame == number and is_hit_of(target, fits, hit) and place(target, hit) < to
-    }
-
-    invariant every done in 0..to {
-      is_listed(hits, number, target.joints()[done], fits[done].wanted)
-    }
-
-    gimbal = Gimbal.of(joint)
-    wanted = fits[to].wanted
-    axes = gimbal.hit_axes(wanted)
-    if not axes.is_empty() {
-      hits.push(LimitHit { frame: number, joint: joint.name, axes, wanted })
-    }
-  }
 }
 
 // Returns the names of the carried source joints, and then of the unused ones.
@@ -290,19 +230,6 @@ spec fn are_split(
   }
 }
 
-// `is_reported` holds for each joint in one frame. What it wants is only tested.
-spec fn is_frame_reported(
-  hits: [LimitHit],
-  number: Int,
-  target: Skeleton,
-  fits: [Fit],
-  pose: [Angles],
-) -> Bool {
-  fits.size == pose.size == target.joints().size and every to, joint in target.joints() {
-    is_reported(hits, number, joint, fits[to].wanted, pose[to])
-  }
-}
-
 // Both sides are one skeleton in one stance, and each joint is mapped to itself.
 spec fn is_same_rig(
   source: Skeleton,
@@ -314,17 +241,4 @@ spec fn is_same_rig(
   identical(source, target)
     and identical(source_stance, target_stance)
     and every joint in target.joints() { names.has((joint.name, joint.name)) }
-}
-
-// The hit is real, and holds the angles that its joint wanted.
-spec fn is_hit_of(target: Skeleton, fits: [Fit], hit: LimitHit) -> Bool {
-  fitted = fits.get(place(target, hit)) else return false
-  is_real(target, hit) and identical(hit.wanted, fitted.wanted)
-}
-
-// If the wanted angles pass a limit by more than floating-point error, a hit holds them.
-spec fn is_listed(hits: [LimitHit], number: Int, joint: Joint, wanted: Angles) -> Bool {
-  fit.passed_axes(joint.limits, wanted).is_empty() or any hit in hits {
-    hit.frame == number and hit.joint == joint.name and identical(hit.wanted, wanted)
-  }
 }

@@ -140,96 +140,24 @@ fn transfer_unrounded(
   mappings =
     List.filled_by(sources.size, to => sources[to].map(from => Mapping(source, from, target, to)))
 
-  var output = List<Frame>(), hits = List<LimitHit>()
-  rest_pose = target.rest_pose()
-  for number, frame in frames {
-    invariant output.size == number
-    invariant every done in 0..number {
-      is_frame_of(source, frames[done])
-        and is_pose_for(target, mappings, frames[done], output[done])
-    }
-
-    invariant every hit in hits {
-      hit.frame < number and is_real_and_mapped(target, mappings, hit)
-    }
-
-    invariant are_in_order(target, hits)
-    invariant every done in 0..number {
-      before = if done == 0 { rest_pose } else { output[done - 1] }
-      are_reported(hits, done, target.joints(), mappings, frames[done], before, output[done])
-    }
-
-    check_frame(source, number, frame)
-    previous = output.last() else rest_pose
-    output.push(pose_frame(target, mappings, number, frame, previous, edit hits))
-  }
-
+  (poses, hits) = pose_clip(source, target, :plain(mappings), frames)
   report = Report {
     joints: report_joints(source, target, sources),
     unused_sources: unused_sources(source, sources),
     hits,
   }
 
-  Clip { frames: output, report }
+  Clip { frames: poses, report }
 }
 
-// Returns the target's pose for one source frame, and adds the limits that it hits to `hits`.
-fn pose_frame(
-  target: Skeleton,
-  mappings: [Mapping?],
-  number: Size,
-  frame: Frame,
-  previous: Frame,
-  edit hits: List<LimitHit>,
-) -> Frame {
-  proved require mappings.size == previous.size == target.joints().size
-  proved require every each in mappings {
-    if each is some(mapping) { mapping.from < frame.size }
-  }
+// Returns what a mapped joint wants, and what its limits leave of that.
+fn fit_joint(joint: Joint, mapping: Mapping, given: Angles, previous: Angles) -> Fit {
+  claim fit.is_fitted(joint.limits, result)
+  claim identical(result.wanted, wanted_angles(joint, mapping, given, previous))
 
-  proved require every hit in hits { hit.frame < number }
-  proved require are_in_order(target, hits)
-
-  claim is_pose_for(target, mappings, frame, result)
-  claim extends(hits, old hits)
-  claim every hit in hits[(old hits).size..] {
-    hit.frame == number and is_real_and_mapped(target, mappings, hit)
-  }
-
-  claim are_in_order(target, hits)
-  claim are_reported(hits, number, target.joints(), mappings, frame, previous, result)
-
-  var pose = target.rest_pose()
-  for to, joint in target.joints() {
-    invariant every done in 0..to {
-      is_posed(target.joints()[done], mappings[done], frame, pose[done])
-    }
-
-    invariant extends(hits, old hits)
-    invariant every hit in hits[(old hits).size..] {
-      hit.frame == number and is_real_and_mapped(target, mappings, hit) and place(target, hit) < to
-    }
-
-    invariant are_in_order(target, hits)
-    invariant are_reported(hits, number, target.joints()[..to], mappings, frame, previous, pose)
-
-    mapping = mappings[to] else continue
-    given = frame[mapping.from]
-    gimbal = Gimbal.of(joint)
-    Fit { angles, wanted } = if mapping.is_alike {
-      gimbal.fit_written(given, previous[to])
-    } else {
-      gimbal.fit(mapping.rotation(given), previous[to])
-    }
-
-    pose[to] = angles
-    axes = gimbal.hit_axes(wanted)
-    if not axes.is_empty() {
-      hits.push(LimitHit { frame: number, joint: joint.name, axes, wanted })
-    }
-  }
-
-  pose
+  gimbal = Gimbal.of(joint)
+  if mapping.is_alike { return gimbal.fit_written(given, previous) }
+  gimbal.fit(mapping.rotation(given), previous)
 }
 
 fn unused_sources(source: Skeleton, sources: [Size?]) -> List<Text> {
@@ -252,57 +180,9 @@ fn unused_sources(source: Skeleton, sources: [Size?]) -> List<Text> {
 
 // The claims above are written in these terms.
 
-spec fn is_pose_for(
-  target: Skeleton,
-  mappings: [Mapping?],
-  frame: [Angles],
-  pose: [Angles],
-) -> Bool {
-  pose.size == mappings.size == target.joints().size
-    and every at, joint in target.joints() { is_posed(joint, mappings[at], frame, pose[at]) }
-}
-
-spec fn is_posed(joint: Joint, maybe_mapping: Mapping?, frame: [Angles], angles: Angles) -> Bool {
-  mapping = maybe_mapping else return identical(angles, joint.rest)
-  given = frame.get(mapping.from) else return false
-  joint.limits.allows(angles)
-    and if mapping.is_alike and joint.limits.allows(given) { identical(angles, given) }
-}
-
 // What a joint's angles would be if they weren't clamped. This arithmetic is only tested.
 spec fn wanted_angles(joint: Joint, mapping: Mapping, given: Angles, previous: Angles) -> Angles {
   gimbal = Gimbal.of(joint)
   if mapping.is_alike { return gimbal.fit_written(given, previous).wanted }
   gimbal.fit(mapping.rotation(given), previous).wanted
-}
-
-// `is_reported` holds for each of these joints that's mapped, in one frame.
-spec fn are_reported(
-  hits: [LimitHit],
-  number: Int,
-  joints: [Joint],
-  mappings: [Mapping?],
-  frame: [Angles],
-  previous: [Angles],
-  pose: [Angles],
-) -> Bool {
-  joints.size <= pose.size
-    and pose.size == mappings.size == previous.size
-    and every at, joint in joints {
-      if mappings[at] is some(mapping) {
-        mapping.from < frame.size
-          and is_reported(
-            hits,
-            number,
-            joint,
-            wanted_angles(joint, mapping, frame[mapping.from], previous[at]),
-            pose[at],
-          )
-      }
-    }
-}
-
-spec fn is_real_and_mapped(target: Skeleton, mappings: [Mapping?], hit: LimitHit) -> Bool {
-  at = target.position_of(hit.joint) else return false
-  is_real(target, hit) and at < mappings.size and mappings[at] is not none
 }

@@ -32,10 +32,7 @@ pub data Fit { angles: Angles, wanted: Angles }
 // Among spellings that suit the limits equally well, this takes the nearest to `previous`, so that
 // curves don't jump between frames.
 pub fn Gimbal.fit(self, rotation: Rotation, previous: Angles) -> Fit {
-  claim @limits.allows(result.angles)
-  claim if passed_axes(@limits, result.wanted).is_empty() {
-    is_trimmed(@limits, result.wanted, result.angles)
-  }
+  claim is_fitted(@limits, result)
 
   plain = euler.from_rotation(rotation, @order)
   wanted = @spell(plain, previous)
@@ -54,11 +51,7 @@ pub fn Gimbal.fit(self, rotation: Rotation, previous: Angles) -> Fit {
 // Fits angles that are already written for this joint. The animator's own numbers are kept, unless
 // another spelling suits the limits better, so that curves don't jump as a limit is reached.
 pub fn Gimbal.fit_written(self, given: Angles, previous: Angles) -> Fit {
-  claim @limits.allows(result.angles)
-  claim if passed_axes(@limits, result.wanted).is_empty() {
-    is_trimmed(@limits, result.wanted, result.angles)
-  }
-
+  claim is_fitted(@limits, result)
   claim if passed_axes(@limits, given).is_empty() { identical(result.wanted, given) }
 
   if @hit_axes(given).is_empty() { return Fit { angles: @limits.clamp(given), wanted: given } }
@@ -99,6 +92,16 @@ fn overshoot(limit: Range?, angle: F64) -> F64 {
 fn is_free(limit: Range?) -> Bool {
   range = limit else return true
   range.high - range.low >= full_turn
+}
+
+// The claims above, and the transfers', are written in these terms.
+
+// The angles are within the limits, and are the wanted ones unless those pass a limit.
+pub spec fn is_fitted(bounds: Limits, fitted: Fit) -> Bool {
+  bounds.allows(fitted.angles)
+    and if passed_axes(bounds, fitted.wanted).is_empty() {
+      is_trimmed(bounds, fitted.wanted, fitted.angles)
+    }
 }
 
 // The axes on which an angle is more than 0.00001 degrees outside its range, in order.

@@ -6,7 +6,7 @@ import extra/space
 import ./euler { Angles, Rotation }
 import ./fit { Fit, Gimbal }
 import ./mapping { Mapping }
-import ./skeleton { Joint, Skeleton, keeps_to_limits }
+import ./skeleton { Skeleton, keeps_to_limits }
 
 // All that doesn't change between frames.
 pub type LineUp {
@@ -107,33 +107,30 @@ pub fn LineUp.new(
   LineUp { source, target, source_stance, links, aims }
 }
 
-// Returns what each target joint wants in one frame, and what its limits leave of that.
-pub fn LineUp.fit_frame(self, frame: [Angles], previous: [Angles]) -> List<Fit> {
+// Returns what each target joint wants in one frame, and what its limits leave of that. An
+// unmapped joint has none.
+pub fn LineUp.fit_frame(self, frame: [Angles], previous: [Angles]) -> List<Fit?> {
   require frame.size == @source.joints().size, previous.size == @target.joints().size
-  claim result.size == previous.size and every to, joint in @target.joints() {
-    if @is_mapped(to) { is_fitted(joint, result[to]) } else { is_at_rest(joint, result[to]) }
-  }
-
+  claim are_fits(@target, result)
+  claim every to, each in result { (each is not none) == @is_mapped(to) }
   claim if @copies_every_joint() and keeps_to_limits(@target, frame) {
     every to, each in result { is_copy(each, frame[to]) }
   }
 
   spec comes_back = @copies_every_joint() and keeps_to_limits(@target, frame)
-  facings = @source.facings(frame)
-  turns = List.filled_by(facings.size, from => facings[from].times(@source_stance[from].inverse()))
+  var turns = @source.facings(frame)
+  for from, start in @source_stance { turns[from] = turns[from].times(start.inverse()) }
 
-  var fits = @target.joints().map(joint => Fit { angles: joint.rest, wanted: joint.rest })
+  var fits = List<Fit?>.filled(previous.size, none)
 
   // How each joint really faces, if a hit has put it off its aim. Slighter clamping doesn't count.
   var strays = List<Rotation?>.filled(fits.size, none)
   for step, to in @target.top_down {
     invariant fits.size == strays.size == previous.size
-    invariant every at, joint in @target.joints() {
-      if not @is_mapped(at) { is_at_rest(joint, fits[at]) }
-    }
-
+    invariant are_fits(@target, fits)
+    invariant every at, each in fits { each is none or @is_mapped(at) }
     invariant every done in @target.top_down[..step] {
-      if @is_mapped(done) { is_fitted(@target.joints()[done], fits[done]) }
+      fits[done] is not none or not @is_mapped(done)
     }
 
     invariant if comes_back {
@@ -156,9 +153,10 @@ pub fn LineUp.fit_frame(self, frame: [Angles], previous: [Angles]) -> List<Fit> 
       }
     }
 
-    has_hit = not gimbal.hit_axes(fits[to].wanted).is_empty()
+    has_hit = fits[to] is some(fitted) and not gimbal.hit_axes(fitted.wanted).is_empty()
     if has_hit or (stray_parent is not none and not makes_up) {
-      strays[to] = real_parent.times(euler.to_rotation(fits[to].angles, joint.order))
+      strays[to] =
+        real_parent.times(euler.to_rotation(fits[to]?.angles else joint.rest, joint.order))
     }
   }
 
@@ -180,16 +178,13 @@ pub spec fn LineUp.copies_every_joint(self) -> Bool {
   every to, each in @links { each is some(link) and link.is_copied and link.from == to }
 }
 
-// The angles are within the limits, and are the wanted ones unless those pass a limit.
-spec fn is_fitted(joint: Joint, fitted: Fit) -> Bool {
-  joint.limits.allows(fitted.angles)
-    and if fit.passed_axes(joint.limits, fitted.wanted).is_empty() {
-      fit.is_trimmed(joint.limits, fitted.wanted, fitted.angles)
-    }
+// Each joint has a fit that keeps to its limits, or has none.
+spec fn are_fits(rig: Skeleton, fits: [Fit?]) -> Bool {
+  fits.size == rig.joints().size and every at, joint in rig.joints() {
+    if fits[at] is some(fitted) { fit.is_fitted(joint.limits, fitted) }
+  }
 }
 
-spec fn is_at_rest(joint: Joint, fitted: Fit) -> Bool { is_copy(fitted, joint.rest) }
-
-spec fn is_copy(fitted: Fit, angles: Angles) -> Bool {
-  identical(fitted.angles, angles) and identical(fitted.wanted, angles)
+spec fn is_copy(each: Fit?, angles: Angles) -> Bool {
+  each is some(fitted) and identical(fitted.angles, angles) and identical(fitted.wanted, angles)
 }
