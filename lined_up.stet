@@ -19,13 +19,8 @@ pub fn transfer_lined_up(
 ) -> LinedUpClip fails NameMapError | StanceError | PinError | FrameError {
   // Valid input is never refused, and no joint is ever outside its limits, even by rounding.
   claim succeeds
-    == (name_map.is_valid(source, target, names)
-      and stance.is_valid(source, source_stance)
-      and stance.is_valid(target, target_stance)
-      and (every name in pins {
-        any pair in names { pair.1 == name }
-      })
-      and every frame in frames { is_frame_of(source, frame) })
+    == (is_valid_input(source, target, names, frames)
+      and is_valid_line_up(source, target, names, source_stance, target_stance, pins))
   claim if succeeds {
     every pose in result.frames { keeps_to_limits(target, pose) }
   }
@@ -57,31 +52,11 @@ fn transfer_lined_up_unrounded(
   target_stance: Stance,
   pins: [Text],
 ) -> LinedUpClip fails NameMapError | StanceError | PinError | FrameError {
-  // Valid input is never refused, and gives a frame for each frame.
   claim succeeds
-    == (name_map.is_valid(source, target, names)
-      and stance.is_valid(source, source_stance)
-      and stance.is_valid(target, target_stance)
-      and (every name in pins {
-        any pair in names { pair.1 == name }
-      })
-      and every frame in frames { is_frame_of(source, frame) })
-  claim if succeeds { result.frames.size == frames.size }
-
-  // No joint is ever outside its limits.
+    == (is_valid_input(source, target, names, frames)
+      and is_valid_line_up(source, target, names, source_stance, target_stance, pins))
   claim if succeeds {
-    every pose in result.frames { keeps_to_limits(target, pose) }
-  }
-
-  // The report says what the name map gave each joint, and a joint with no source stays at rest.
-  claim if succeeds {
-    result.report.joints.size == target.joints().size and every to, joint in target.joints() {
-      result.report.joints[to].name == joint.name and match result.report.joints[to].motion {
-        :follows(name) => names.has((name, joint.name))
-        :at_rest => (every pair in names { pair.1 != joint.name })
-          and every pose in result.frames { identical(pose[to], joint.rest) }
-      }
-    }
+    is_sound(target, names, frames.size, result.frames, result.report.joints, result.report.hits)
   }
 
   // An unmapped source joint is carried if it has a mapped or carried child, and otherwise unused.
@@ -89,31 +64,14 @@ fn transfer_lined_up_unrounded(
     are_split(source, names, result.report.carried_sources, result.report.unused_sources)
   }
 
-  // Every hit is on a mapped joint in one of the frames, and lists just the axes that it passed.
-  claim if succeeds {
-    every hit in result.report.hits {
-      hit.frame < frames.size and is_real(target, hit) and any pair in names { pair.1 == hit.joint }
-    }
-  }
-
-  // The hits are in order of frame and then of joint, so none is listed twice.
-  claim if succeeds { are_in_order(target, result.report.hits) }
-
   // A joint gets the angles that it wants, or else there's a hit to say so.
   claim if succeeds {
     every number, frame in frames {
       previous = if number == 0 { target.rest_pose() } else { result.frames[number - 1] }
       mapped = name_map.resolve(source, target, names)
       plan = plan_line_up(source, target, mapped, source_stance, target_stance, pins)
-      are_reported(
-        result.report.hits,
-        number,
-        target.joints(),
-        :lined_up(plan),
-        frame,
-        previous,
-        result.frames[number],
-      )
+      pose = result.frames[number]
+      are_reported(result.report.hits, number, target.joints(), plan, frame, previous, pose)
     }
   }
 
@@ -130,7 +88,7 @@ fn transfer_lined_up_unrounded(
   sources = name_map.resolve(source, target, names)
   plan = plan_line_up(source, target, sources, source_stance, target_stance, pins)
   prove if is_same_rig(source, target, names, source_stance, target_stance) {
-    plan.copies_every_joint()
+    plan is :lined_up(line_up) and line_up.copies_every_joint()
   } by {
     prove every to, from in sources { from == to }
     prove identical(
@@ -139,7 +97,23 @@ fn transfer_lined_up_unrounded(
     )
   }
 
-  (poses, hits) = pose_clip(source, target, :lined_up(plan), frames)
+  (poses, hits) = pose_clip(source, target, plan, frames)
+  prove if is_same_rig(source, target, names, source_stance, target_stance) {
+    every number, frame in frames {
+      if keeps_to_limits(target, frame) {
+        every to, joint in target.joints() {
+          is_reported(hits, number, joint, frame[to], poses[number][to])
+            and fit.passed_axes(joint.limits, frame[to]).is_empty()
+        }
+      }
+    }
+  }
+
+  prove every hit in hits {
+    at = place(target, hit)
+    0 <= at < target.joints().size and target.joints()[at].name == hit.joint
+  }
+
   (carried, unused) = split_unmapped(source, names)
   report = LinedUpReport {
     joints: report_joints(source, target, sources),
@@ -158,7 +132,7 @@ fn plan_line_up(
   source_stance: Stance,
   target_stance: Stance,
   pins: [Text],
-) -> LineUp fails StanceError | PinError {
+) -> Plan fails StanceError | PinError {
   proved require sources.size == target.joints().size
   proved require every each in sources {
     if each is some(from) { from < source.joints().size }
@@ -167,7 +141,7 @@ fn plan_line_up(
   source_pose = stance.resolve(source, :source, source_stance)
   target_pose = stance.resolve(target, :target, target_stance)
   pinned = pin.resolve(target, sources, pins)
-  LineUp(source, target, sources, pinned, source_pose, target_pose)
+  :lined_up(LineUp(source, target, sources, pinned, source_pose, target_pose))
 }
 
 // Returns the names of the carried source joints, and then of the unused ones.
@@ -211,6 +185,20 @@ fn split_unmapped(source: Skeleton, names: [(Text, Text)]) -> (List<Text>, List<
 }
 
 // The claims above are written in these terms, and in those of clip.stet and report.stet.
+
+// Both stances are valid, and each pin is on a mapped joint.
+spec fn is_valid_line_up(
+  source: Skeleton,
+  target: Skeleton,
+  names: [(Text, Text)],
+  source_stance: Stance,
+  target_stance: Stance,
+  pins: [Text],
+) -> Bool {
+  stance.is_valid(source, source_stance)
+    and stance.is_valid(target, target_stance)
+    and every name in pins { is_mapped_by(names, name) }
+}
 
 spec fn are_split(
   source: Skeleton,

@@ -13,9 +13,7 @@ pub fn transfer(
   places: Places? = none,
 ) -> Clip fails NameMapError | FrameError {
   // Valid input is never refused, and no joint is ever outside its limits, even by rounding.
-  claim succeeds
-    == (name_map.is_valid(source, target, names)
-      and every frame in frames { is_frame_of(source, frame) })
+  claim succeeds == is_valid_input(source, target, names, frames)
   claim if succeeds {
     every pose in result.frames { keeps_to_limits(target, pose) }
   }
@@ -42,26 +40,9 @@ fn transfer_unrounded(
   names: [(Text, Text)],
   frames: [Frame],
 ) -> Clip fails NameMapError | FrameError {
-  // Valid input is never refused, and gives a frame for each frame.
-  claim succeeds
-    == (name_map.is_valid(source, target, names)
-      and every frame in frames { is_frame_of(source, frame) })
-  claim if succeeds { result.frames.size == frames.size }
-
-  // No joint is ever outside its limits.
+  claim succeeds == is_valid_input(source, target, names, frames)
   claim if succeeds {
-    every pose in result.frames { keeps_to_limits(target, pose) }
-  }
-
-  // The report says what the name map gave each joint, and a joint with no source stays at rest.
-  claim if succeeds {
-    result.report.joints.size == target.joints().size and every to, joint in target.joints() {
-      result.report.joints[to].name == joint.name and match result.report.joints[to].motion {
-        :follows(name) => names.has((name, joint.name))
-        :at_rest => (every pair in names { pair.1 != joint.name })
-          and every pose in result.frames { identical(pose[to], joint.rest) }
-      }
-    }
+    is_sound(target, names, frames.size, result.frames, result.report.joints, result.report.hits)
   }
 
   // The unused sources are the source joints that the name map leaves out.
@@ -71,16 +52,6 @@ fn transfer_unrounded(
         == (source.position_of(name) is not none and every pair in names { pair.0 != name })
     }
   }
-
-  // Every hit is on a mapped joint in one of the frames, and lists just the axes that it passed.
-  claim if succeeds {
-    every hit in result.report.hits {
-      hit.frame < frames.size and is_real(target, hit) and any pair in names { pair.1 == hit.joint }
-    }
-  }
-
-  // The hits are in order of frame and then of joint, so none is listed twice.
-  claim if succeeds { are_in_order(target, result.report.hits) }
 
   // A mapped joint gets the angles that its own source asks for, or else there's a hit to say so.
   claim if succeeds {
@@ -97,40 +68,18 @@ fn transfer_unrounded(
     }
   }
 
-  // Between like joints, angles within the limits come back exactly.
+  // Between like joints, angles within the limits come back exactly, with no hit. So do those that
+  // pass them only by floating-point error, once they're trimmed. `Mapping.new` claims that in
+  // skeletons of the same joints, each is like itself.
   claim if succeeds {
     every number, frame in frames {
       every to, joint in target.joints() {
         every from, leader in source.joints() {
           if names.has((leader.name, joint.name))
               and Mapping(source, from, target, to).is_alike
-              and joint.limits.allows(frame[from]) {
-            identical(result.frames[number][to], frame[from])
+              and fit.passed_axes(joint.limits, frame[from]).is_empty() {
+            is_reported(result.report.hits, number, joint, frame[from], result.frames[number][to])
           }
-        }
-      }
-    }
-  }
-
-  // Between skeletons of the same joints, angles within the limits come back exactly, with no hit.
-  claim if succeeds and identical(source.joints(), target.joints()) {
-    every number, frame in frames {
-      every at, joint in target.joints() {
-        if names.has((joint.name, joint.name)) and joint.limits.allows(frame[at]) {
-          identical(result.frames[number][at], frame[at])
-            and every hit in result.report.hits { hit.frame != number or hit.joint != joint.name }
-        }
-      }
-    }
-  }
-
-  // Angles that pass the limits only by floating-point error come back too, trimmed to the limits.
-  claim if succeeds and identical(source.joints(), target.joints()) {
-    every number, frame in frames {
-      every at, joint in target.joints() {
-        if names.has((joint.name, joint.name))
-            and fit.passed_axes(joint.limits, frame[at]).is_empty() {
-          is_reported(result.report.hits, number, joint, frame[at], result.frames[number][at])
         }
       }
     }

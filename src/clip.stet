@@ -122,7 +122,40 @@ fn round_pose(target: Skeleton, joints: [JointReport], places: Places, edit pose
   }
 }
 
-// The claims above are written in these terms.
+// The claims above, and the transfers', are written in these terms.
+
+spec fn is_valid_input(
+  source: Skeleton,
+  target: Skeleton,
+  names: [(Text, Text)],
+  frames: [Frame],
+) -> Bool {
+  name_map.is_valid(source, target, names) and are_frames_of(source, frames)
+}
+
+spec fn are_frames_of(source: Skeleton, frames: [Frame]) -> Bool {
+  every frame in frames { is_frame_of(source, frame) }
+}
+
+spec fn is_frame_of(source: Skeleton, frame: [Angles]) -> Bool {
+  frame.size == source.joints().size and every angles in frame { limits.are_angles(angles) }
+}
+
+// What both transfers promise of their frames and report: there's a pose for each frame, no joint
+// is ever outside its limits, and the report tells the truth about the joints and the hits.
+spec fn is_sound(
+  target: Skeleton,
+  names: [(Text, Text)],
+  frame_count: Int,
+  poses: [Frame],
+  joints: [JointReport],
+  hits: [LimitHit],
+) -> Bool {
+  poses.size == frame_count
+    and (every pose in poses { keeps_to_limits(target, pose) })
+    and are_joints_reported(target, names, poses, joints)
+    and are_real_hits(target, names, frame_count, hits)
+}
 
 // The plan is for frames of this size and this target, whose unmapped joints rest within limits.
 spec fn Plan.is_for(self, frame_size: Int, target: Skeleton) -> Bool {
@@ -205,14 +238,6 @@ spec fn are_reported(
         and is_reported(hits, number, joint, wanted, pose[to])
     }
   }
-}
-
-spec fn are_frames_of(source: Skeleton, frames: [Frame]) -> Bool {
-  every frame in frames { is_frame_of(source, frame) }
-}
-
-spec fn is_frame_of(source: Skeleton, frame: [Angles]) -> Bool {
-  frame.size == source.joints().size and every angles in frame { limits.are_angles(angles) }
 }
 
 // Without `places`, the frames are just as they were.

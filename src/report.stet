@@ -14,7 +14,40 @@ fn report_joints(source: Skeleton, target: Skeleton, sources: [Size?]) -> List<J
   })
 }
 
-// The claims above are written in these terms.
+// The transfers' claims about the report are written in these terms.
+
+// The report says what the name map gave each joint, and a joint with no source stays at rest.
+spec fn are_joints_reported(
+  target: Skeleton,
+  names: [(Text, Text)],
+  poses: [Frame],
+  joints: [JointReport],
+) -> Bool {
+  joints.size == target.joints().size and every to, joint in target.joints() {
+    joints[to].name == joint.name and match joints[to].motion {
+      :follows(name) => names.has((name, joint.name))
+      :at_rest => not is_mapped_by(names, joint.name)
+        and every pose in poses { to < pose.size and identical(pose[to], joint.rest) }
+    }
+  }
+}
+
+// Every hit is on a mapped joint in one of the frames, and lists just the axes that it passed.
+// They're in order of frame and then of joint, so none is listed twice.
+spec fn are_real_hits(
+  target: Skeleton,
+  names: [(Text, Text)],
+  frame_count: Int,
+  hits: [LimitHit],
+) -> Bool {
+  are_in_order(target, hits) and every hit in hits {
+    hit.frame < frame_count and is_real(target, hit) and is_mapped_by(names, hit.joint)
+  }
+}
+
+spec fn is_mapped_by(names: [(Text, Text)], target_joint: Text) -> Bool {
+  any pair in names { pair.1 == target_joint }
+}
 
 // If the wanted angles pass a limit by more than floating-point error, a hit holds them. Otherwise
 // the joint has no hit in this frame, and it has those angles, trimmed to its limits.
