@@ -36,7 +36,7 @@ pub fn Gimbal.fit(self, rotation: Rotation, previous: Angles) -> Fit {
 
   plain = euler.from_rotation(rotation, @order)
   wanted = @spell(plain, previous)
-  angles = if @hit_axes(wanted).is_empty() {
+  angles = if not @has_hit(wanted) {
     @limits.clamp(wanted)
   } else if @has_several_limits() {
     // Beside gimbal lock, `wanted` shifts a little with `previous`, which could flip a held pose.
@@ -54,10 +54,10 @@ pub fn Gimbal.fit_written(self, given: Angles, previous: Angles) -> Fit {
   claim is_fitted(@limits, result)
   claim if passed_axes(@limits, given).is_empty() { identical(result.wanted, given) }
 
-  if @hit_axes(given).is_empty() { return Fit { angles: @limits.clamp(given), wanted: given } }
+  if not @has_hit(given) { return Fit { angles: @limits.clamp(given), wanted: given } }
 
   wanted = @respell(given, previous)
-  angles = if @hit_axes(wanted).is_empty() {
+  angles = if not @has_hit(wanted) {
     @limits.clamp(wanted)
   } else if @has_several_limits() {
     @nearest_pose(given, previous, anchor: written_anchor(wanted, previous))
@@ -71,6 +71,12 @@ pub fn Gimbal.fit_written(self, given: Angles, previous: Angles) -> Fit {
 fn Gimbal.has_several_limits(self) -> Bool { @free_axes().size < 2 }
 
 fn Gimbal.free_axes(self) -> List<Axis> { Axis.all.filter(axis => is_free(@limits.about(axis))) }
+
+pub fn Gimbal.has_hit(self, wanted: Angles) -> Bool {
+  claim result == not passed_axes(@limits, wanted).is_empty()
+
+  Axis.all.any(axis => overshoot(@limits.about(axis), wanted.about(axis)) > 0.0)
+}
 
 // Returns the axes on which these angles hit a limit.
 pub fn Gimbal.hit_axes(self, wanted: Angles) -> List<Axis> {

@@ -153,7 +153,7 @@ pub fn LineUp.fit_frame(self, frame: [Angles], previous: [Angles]) -> List<Fit?>
       }
     }
 
-    has_hit = fits[to] is some(fitted) and not gimbal.hit_axes(fitted.wanted).is_empty()
+    has_hit = fits[to] is some(fitted) and gimbal.has_hit(fitted.wanted)
     if has_hit or (stray_parent is not none and not makes_up) {
       strays[to] =
         real_parent.times(euler.to_rotation(fits[to]?.angles else joint.rest, joint.order))
