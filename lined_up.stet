@@ -89,15 +89,11 @@ fn transfer_lined_up_unrounded(
   plan = plan_line_up(source, target, sources, source_stance, target_stance, pins)
   prove if is_same_rig(source, target, names, source_stance, target_stance) {
     plan is :lined_up(line_up) and line_up.copies_every_joint()
-  } by {
-    prove every to, from in sources { from == to }
-    prove identical(
-      stance.resolve(source, :source, source_stance),
-      stance.resolve(target, :target, target_stance),
-    )
   }
 
   (poses, hits) = pose_clip(source, target, plan, frames)
+
+  // No joint of an exact copy has a hit, and every hit is some joint's, so its frame has none.
   prove if is_same_rig(source, target, names, source_stance, target_stance) {
     every number, frame in frames {
       if keeps_to_limits(target, frame) {

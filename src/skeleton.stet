@@ -165,13 +165,11 @@ fn order_top_down(joints: [Joint], parents: [Size?]) -> List<Size> fails Skeleto
 
   var top_down = List<Size>(), is_listed = List.filled(joints.size, false)
   for start in 0..joints.size {
-    invariant are_listed(joints, is_listed, top_down)
-    invariant every at in 0..start { is_listed[at] }
+    // Every joint so far is listed, and so has a way up to a root.
+    invariant are_listed(joints, is_listed, top_down) and every at in 0..start { is_listed[at] }
 
     var chain = List<Size>(), next: Size? = start
     while next is some(at) and not is_listed[at] {
-      invariant if next is some(link) { link < joints.size }
-      invariant every link in chain { link < joints.size }
       invariant (chain.first() else next) == start
       invariant every step, link in chain { parents[link] == (chain.get(step + 1) else next) }
       invariant if is_rooted(joints, start, joints.size) and next is some(link) {
@@ -188,7 +186,6 @@ fn order_top_down(joints: [Joint], parents: [Size?]) -> List<Size> fails Skeleto
 
     for step, at in reverse chain {
       invariant are_listed(joints, is_listed, top_down)
-      invariant every earlier in 0..start { is_listed[earlier] }
       invariant if (chain.get(step) else next) is some(above) { is_listed[above] }
 
       is_listed[at] = true
@@ -211,7 +208,6 @@ fn find_facings(
 
   var facings = List<Rotation>.filled(pose.size, space.Quat.identity())
   for step, at in top_down {
-    invariant facings.size == joints.size
     invariant every done in top_down[..step] {
       identical(facings[done], facing_of(joints, pose, done, joints.size))
     }
